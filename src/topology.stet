@@ -1,0 +1,136 @@
+// Merges the devices' reports into one map. Nothing here touches the network or the database.
+import json { Json }
+import sql { Row }
+
+// One port of one device, which goes by its chassis id.
+pub data End { device: Text, port: Text }
+pub End is Ordered
+
+// A line of a neighbor table. On its own `port`, the device sees `remote`.
+pub data Neighbor { port: Text, remote: End }
+
+// What one management address said when it last answered. It's stale if a poll has failed since.
+pub data Report { address: Text, device: Text, neighbors: List<Neighbor>, is_stale: Bool = false }
+
+// ## Links
+
+// A link's two ends. `a` is the lesser, so that it's the same whichever end reports it.
+pub data Cable { a: End, b: End }
+
+pub type State = confirmed | one_sided
+pub State is Json, Row
+
+pub type Reporter = a | b | both
+pub Reporter is Json, Row
+
+pub data Link { state: State, reported_by: Reporter, is_stale: Bool }
+
+// Whether some report says that `near` sees `far`.
+pub spec fn sees(reports: [Report], near: End, far: End) -> Bool {
+  any report in reports {
+    report.device == near.device and report.neighbors.has(Neighbor { port: near.port, remote: far })
+  }
+}
+
+// Whether some report that isn't stale says so.
+pub spec fn still_sees(reports: [Report], near: End, far: End) -> Bool {
+  any report in reports {
+    not report.is_stale
+      and report.device == near.device
+      and report.neighbors.has(Neighbor { port: near.port, remote: far })
+  }
+}
+
+pub fn merge_links(reports: [Report]) -> Map<Cable, Link> {
+  // There's one link for each pair of ports of which either sees the other, and no other link.
+  claim every a: End, b: End {
+    result.has(Cable { a, b }) == (a <= b and (sees(reports, a, b) or sees(reports, b, a)))
+  }
+
+  claim every cable, link in result {
+    (link.state is :confirmed)
+      == (sees(reports, cable.a, cable.b) and sees(reports, cable.b, cable.a))
+  }
+
+  claim every cable, link in result {
+    (link.reported_by is :a | :both) == sees(reports, cable.a, cable.b)
+      and (link.reported_by is :b | :both) == sees(reports, cable.b, cable.a)
+  }
+
+  // A link is stale if an end that reports it does so only in stale reports.
+  claim every cable, link in result {
+    link.is_stale
+      == (sees(reports, cable.a, cable.b) and not still_sees(reports, cable.a, cable.b)
+        or sees(reports, cable.b, cable.a) and not still_sees(reports, cable.b, cable.a))
+  }
+
+  sightings = gather(reports)
+  var links = Map<Cable, Link>()
+  for sighting in sightings.all {
+    invariant every cable, _ in links {
+      cable.a <= cable.b and (sees(reports, cable.a, cable.b) or sees(reports, cable.b, cable.a))
+    }
+
+    cable = cable_between(sighting.near, sighting.far)
+    links[cable] = sightings.link_on(cable)
+  }
+
+  links
+}
+
+data Sighting { near: End, far: End }
+
+// `current` has those that are in a report that isn't stale.
+data Sightings { all: Set<Sighting> = Set(), current: Set<Sighting> = Set() }
+
+fn gather(reports: [Report]) -> Sightings {
+  claim every it: Sighting { result.all.has(it) == sees(reports, it.near, it.far) }
+  claim every it: Sighting {
+    result.current.has(it) == still_sees(reports, it.near, it.far)
+  }
+
+  var sightings = Sightings {}
+  for report in reports {
+    for neighbor in report.neighbors {
+      near = End { device: report.device, port: neighbor.port }
+      sighting = Sighting { near, far: neighbor.remote }
+      if not report.is_stale { sightings.current.add(sighting) }
+      sightings.all.add(sighting)
+    }
+  }
+
+  sightings
+}
+
+fn cable_between(one: End, other: End) -> Cable {
+  if one <= other { Cable { a: one, b: other } } else { Cable { a: other, b: one } }
+}
+
+fn Sightings.link_on(self, cable: Cable) -> Link {
+  from_a = Sighting { near: cable.a, far: cable.b }
+  from_b = Sighting { near: cable.b, far: cable.a }
+  reported_by: Reporter = if not @all.has(from_b) {
+    :a
+  } else if @all.has(from_a) {
+    :both
+  } else {
+    :b
+  }
+
+  Link {
+    state: if reported_by is :both { :confirmed } else { :one_sided },
+    reported_by,
+    is_stale: @is_stale(from_a) or @is_stale(from_b),
+  }
+}
+
+fn Sightings.is_stale(self, sighting: Sighting) -> Bool {
+  @all.has(sighting) and not @current.has(sighting)
+}
+
+// Reordering the reports, or repeating some, changes no link.
+pub proof fn links_ignore_order(one: [Report], other: [Report]) {
+  require every report in one { other.has(report) }
+  require every report in other { one.has(report) }
+  claim merge_links(one) == merge_links(other)
+}

@@ -1,0 +1,55 @@
+// "x:1" is port 1 of the device x.
+fn end(name: Str) -> End {
+  (device, port) = name.cut(':')
+  End { device, port: port else panic("an end has a colon") }
+}
+
+// Each line of the table is like "1 y:2", where the device's port 1 sees port 2 of y.
+fn report(address: Str, device: Str, lines: [Str], is_stale: Bool = false) -> Report {
+  neighbors = lines.map(line => {
+    (port, remote) = line.cut(' ')
+    Neighbor { port, remote: end(remote else panic("a line has a space")) }
+  })
+
+  Report { address, device, neighbors, is_stale }
+}
+
+fn described_links(reports: [Report]) -> List<Text> {
+  merge_links(reports)
+    .map((cable, link) => {
+      ends = "{cable.a.device}:{cable.a.port} {cable.b.device}:{cable.b.port}"
+      "{ends} {link.state} by {link.reported_by}{if link.is_stale { ", stale" } else { "" }}"
+    })
+    .sorted()
+}
+
+expect described_links([]).is_empty()
+
+test "a link is confirmed once both ends report it" {
+  (x, y) = (report("1", "x", ["1 y:2"]), report("2", "y", ["2 x:1"]))
+  expect described_links([x]) == ["x:1 y:2 one_sided by a"]
+  expect described_links([y]) == ["x:1 y:2 one_sided by b"]
+  expect described_links([x, y]) == ["x:1 y:2 confirmed by both"]
+}
+
+test "one device doesn't confirm a link by saying it again" {
+  reports = [report("1", "x", ["1 y:2", "1 y:2"]), report("2", "x", ["1 y:2"])]
+  expect described_links(reports) == ["x:1 y:2 one_sided by a"]
+}
+
+test "ends that disagree about the ports make two one-sided links" {
+  reports = [report("1", "x", ["1 y:2"]), report("2", "y", ["3 x:1"])]
+  expect described_links(reports) == ["x:1 y:2 one_sided by a", "x:1 y:3 one_sided by b"]
+}
+
+test "a cable between two ports of one device needs both to report it" {
+  expect described_links([report("1", "x", ["1 x:2"])]) == ["x:1 x:2 one_sided by a"]
+  expect described_links([report("1", "x", ["1 x:2", "2 x:1"])]) == ["x:1 x:2 confirmed by both"]
+  expect described_links([report("1", "x", ["1 x:1"])]) == ["x:1 x:1 confirmed by both"]
+}
+
+test "a link is stale until each end that reports it has a current report" {
+  (old_x, y) = (report("1", "x", ["1 y:2"], is_stale: true), report("2", "y", ["2 x:1"]))
+  expect described_links([old_x, y]) == ["x:1 y:2 confirmed by both, stale"]
+  expect described_links([old_x, y, report("3", "x", ["1 y:2"])]) == ["x:1 y:2 confirmed by both"]
+}
