@@ -134,3 +134,143 @@ pub proof fn links_ignore_order(one: [Report], other: [Report]) {
   require every report in other { one.has(report) }
   claim merge_links(one) == merge_links(other)
 }
+
+// ## Nodes
+
+// A device is `silent` once all of its addresses have stopped answering, and `unpolled` if it's
+// only known from its neighbors.
+pub type Status = answering | silent | unpolled
+pub Status is Json, Row
+
+pub data Node { addresses: List<Text>, status: Status }
+
+pub spec fn has_address(reports: [Report], device: Text, address: Text) -> Bool {
+  any report in reports { report.device == device and report.address == address }
+}
+
+pub spec fn has_answered(reports: [Report], device: Text) -> Bool {
+  any report in reports { report.device == device }
+}
+
+pub spec fn still_answers(reports: [Report], device: Text) -> Bool {
+  any report in reports { report.device == device and not report.is_stale }
+}
+
+pub spec fn is_seen(reports: [Report], device: Text) -> Bool {
+  any report in reports {
+    any neighbor in report.neighbors { neighbor.remote.device == device }
+  }
+}
+
+// Returns the nodes by their chassis ids.
+pub fn merge_nodes(reports: [Report]) -> Map<Text, Node> {
+  claim every device: Text {
+    result.has(device) == (has_answered(reports, device) or is_seen(reports, device))
+  }
+
+  claim every device, node in result {
+    every address: Text {
+      node.addresses.has(address) == has_address(reports, device, address)
+    }
+  }
+
+  // No address is listed twice.
+  claim every _, node in result { node.addresses.strictly_sorted((x, y) => x < y) }
+
+  claim every device, node in result {
+    (node.status is :answering) == still_answers(reports, device)
+      and (node.status is :unpolled) == not has_answered(reports, device)
+  }
+
+  addresses = addresses_by_device(reports)
+  answering = devices_answering(reports)
+  var nodes = Map<Text, Node>()
+  for device in devices_seen(reports).union(Set.of(addresses.keys())) {
+    nodes[device] = node_at(addresses.get(device), answering.has(device))
+  }
+
+  nodes
+}
+
+fn node_at(addresses: read List<Text>?, is_answering: Bool) -> Node {
+  found = addresses else return Node { addresses: [], status: :unpolled }
+  Node { addresses: in_order_once(found), status: if is_answering { :answering } else { :silent } }
+}
+
+fn addresses_by_device(reports: [Report]) -> Map<Text, List<Text>> {
+  claim every device: Text { result.has(device) == has_answered(reports, device) }
+  claim every device, listed in result {
+    every address: Text { listed.has(address) == has_address(reports, device, address) }
+  }
+
+  var addresses = Map<Text, List<Text>>()
+  for at, report in reports {
+    invariant every device: Text { addresses.has(device) == has_answered(reports[..at], device) }
+    invariant every device, listed in addresses {
+      every address: Text {
+        listed.has(address) == has_address(reports[..at], device, address)
+      }
+    }
+
+    addresses.get_or_insert(report.device, []).push(report.address)
+  }
+
+  addresses
+}
+
+fn devices_answering(reports: [Report]) -> Set<Text> {
+  claim every device: Text { result.has(device) == still_answers(reports, device) }
+
+  Set.of(reports.filter_map(report => if report.is_stale {
+    none
+  } else {
+    some(copy report.device)
+  }))
+}
+
+fn devices_seen(reports: [Report]) -> Set<Text> {
+  claim every device: Text { result.has(device) == is_seen(reports, device) }
+
+  var devices = Set<Text>()
+  for report in reports {
+    for neighbor in report.neighbors { devices.add(neighbor.remote.device) }
+  }
+
+  devices
+}
+
+fn in_order_once(addresses: [Text]) -> List<Text> {
+  claim result.strictly_sorted((x, y) => x < y)
+  claim every address: Text { result.has(address) == addresses.has(address) }
+
+  var listed = addresses.sorted()
+  listed.dedup()
+  listed
+}
+
+// Reordering the reports, or repeating some, changes no node.
+pub proof fn nodes_ignore_order(one: [Report], other: [Report]) {
+  require every report in one { other.has(report) }
+  require every report in other { one.has(report) }
+  claim merge_nodes(one) == merge_nodes(other)
+
+  (first, second) = (merge_nodes(one), merge_nodes(other))
+  prove every device: Text { first.has(device) == second.has(device) }
+  prove every device, node in first { node.status == second[device].status }
+  prove every device, node in first { node.addresses == second[device].addresses } by {
+    prove every address: Text {
+      has_address(one, device, address) == has_address(other, device, address)
+    }
+
+    one_listing(node.addresses, second[device].addresses)
+  }
+}
+
+proof fn one_listing(one: [Text], other: [Text]) {
+  require one.strictly_sorted((x, y) => x < y), other.strictly_sorted((x, y) => x < y)
+  require every address in one { other.has(address) }
+  require every address in other { one.has(address) }
+  claim one == other
+
+  same_members_sorted(one, other, (x, y) => x < y)
+}

@@ -53,3 +53,26 @@ test "a link is stale until each end that reports it has a current report" {
   expect described_links([old_x, y]) == ["x:1 y:2 confirmed by both, stale"]
   expect described_links([old_x, y, report("3", "x", ["1 y:2"])]) == ["x:1 y:2 confirmed by both"]
 }
+
+fn described_nodes(reports: [Report]) -> List<Text> {
+  nodes = merge_nodes(reports)
+  nodes.map((device, node) => "{device} {node.status} at [{node.addresses.join(" ")}]").sorted()
+}
+
+expect described_nodes([]).is_empty()
+
+test "a device that answers on three addresses is one node" {
+  reports = [report("3", "x", []), report("1", "x", []), report("2", "x", []), report("1", "x", [])]
+  expect described_nodes(reports) == ["x answering at [1 2 3]"]
+}
+
+test "a device that's only seen by a neighbor is a node with no address" {
+  expect described_nodes([report("1", "x", ["1 y:2"])])
+    == ["x answering at [1]", "y unpolled at []"]
+}
+
+test "a device is silent only when none of its addresses answers" {
+  dead = report("1", "x", [], is_stale: true)
+  expect described_nodes([dead]) == ["x silent at [1]"]
+  expect described_nodes([dead, report("2", "x", [])]) == ["x answering at [1 2]"]
+}
