@@ -274,3 +274,50 @@ proof fn one_listing(one: [Text], other: [Text]) {
 
   same_members_sorted(one, other, (x, y) => x < y)
 }
+
+// ## Failed polls
+
+pub fn Report.after_failed_poll(take self) -> Report { Report { ..self, is_stale: true } }
+
+// `later` is `earlier` once polls have failed at any number of its addresses.
+pub spec fn only_polls_failed(earlier: [Report], later: [Report]) -> Bool {
+  later.size == earlier.size and every at, report in earlier {
+    later[at] == report or later[at] == report.after_failed_poll()
+  }
+}
+
+// Failed polls take no link off the map, add none, and change nothing of a link but to make it
+// stale.
+pub proof fn failed_polls_keep_links(earlier: [Report], later: [Report]) {
+  require only_polls_failed(earlier, later)
+  claim every cable: Cable {
+    merge_links(later).has(cable) == merge_links(earlier).has(cable)
+  }
+
+  claim every cable, was in merge_links(earlier) {
+    merge_links(later).get(cable) is some(link)
+      and link.state == was.state
+      and link.reported_by == was.reported_by
+      and (link.is_stale or not was.is_stale)
+  }
+
+  prove every near: End, far: End { sees(later, near, far) == sees(earlier, near, far) }
+  prove every near: End, far: End {
+    if still_sees(later, near, far) { still_sees(earlier, near, far) }
+  }
+}
+
+// Once all of a device's addresses have failed, none of the links that it reported looks current.
+pub proof fn silence_shows_on_links(reports: [Report], device: Text) {
+  require every report in reports {
+    if report.device == device { report == report.after_failed_poll() }
+  }
+
+  claim every cable, link in merge_links(reports) {
+    if cable.a.device == device and link.reported_by is :a | :both { link.is_stale }
+  }
+
+  claim every cable, link in merge_links(reports) {
+    if cable.b.device == device and link.reported_by is :b | :both { link.is_stale }
+  }
+}

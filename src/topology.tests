@@ -76,3 +76,12 @@ test "a device is silent only when none of its addresses answers" {
   expect described_nodes([dead]) == ["x silent at [1]"]
   expect described_nodes([dead, report("2", "x", [])]) == ["x answering at [1 2]"]
 }
+
+test "a failed poll keeps an address's links, and marks them stale" {
+  failed = report("1", "x", ["1 y:2", "2 z:1"]).after_failed_poll()
+  expect described_links([failed, report("2", "y", ["2 x:1", "3 z:2"])]) == [
+    "x:1 y:2 confirmed by both, stale",
+    "x:2 z:1 one_sided by a, stale",
+    "y:3 z:2 one_sided by a",
+  ]
+}
