@@ -1,0 +1,42 @@
+// A chassis id is usually a MAC address, and vendors write those differently. A device would become
+// two nodes if it called itself 00:1a:2b:3c:4d:5e and its neighbor called it 001A.2B3C.4D5E.
+
+const hex_digits = ascii_set("0123456789abcdefABCDEF")
+
+// Returns a MAC address in lower case with colons, and any other id as it is.
+pub fn spelling(id: Str) -> Text {
+  digits = (groups_of(id, ":", 2) else groups_of(id, "-", 2) else groups_of(id, ".", 4))
+    else return copy id
+  var spelled = ""
+  for at in 0..12 by 2 {
+    if at > 0 { spelled.push(':') }
+    spelled.add(digits[at..at + 2].lower_ascii())
+  }
+
+  spelled
+}
+
+// Returns the twelve hex digits of `id`, if it has just those, in groups of this size.
+fn groups_of(id: Str, separator: Str, size: Int) -> Text? {
+  groups = id.split_text(separator)
+  if not groups.all(group => group.size == size and group.bytes.all(c => hex_digits.has(c))) {
+    return none
+  }
+
+  digits = id.replace(separator, "")
+  if digits.size == 12 { digits } else { none }
+}
+
+test "a MAC address has one spelling" {
+  id = each("00:1a:2b:3c:4d:5e", "00:1A:2B:3C:4D:5E", "00-1A-2b-3C-4d-5E", "001A.2b3c.4D5E")
+  expect spelling(id) == "00:1a:2b:3c:4d:5e"
+}
+
+test "any other id is left as it is" {
+  id = each("", "Core-1", "001A2B3C4D5E", "00:1A:2B:3C:4D", "00:1A-2B:3C:4D:5E", "00:1A:2B:3C:4D:5G")
+  expect spelling(id) == id
+}
+
+test "respelling an id again changes nothing" (id: Text) {
+  expect spelling(spelling(id)) == spelling(id)
+}

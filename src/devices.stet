@@ -1,0 +1,63 @@
+// Asks a simulated device for its chassis id and its neighbor table.
+import error
+import json { Json }
+import settings
+import sql { Row }
+import web
+import ./chassis
+import ./topology { End, Neighbor, Report }
+
+// The simulator answers for the device at each management address.
+pub type Devices { simulator: web.Client }
+
+pub fn from_settings() -> Devices {
+  url = settings.url("SIMULATOR_URL") else fail settings.invalid("SIMULATOR_URL", "is required")
+  Devices { simulator: web.Client { site: web.site(url), timeout: 5s } }
+}
+
+pub type Failure = unreachable | timed_out | bad_reply
+pub Failure is Json, Row
+
+pub type Outcome = answered(Report) | failed(Failure)
+
+const max_neighbors = 4096
+const max_reply_bytes = 4 << 20
+
+// LLDP allows a chassis id or a port id 255 bytes.
+type Id = Text
+  where it.size <= 255 and not it.is_blank() and it.bytes.all(c => c >= ' '),
+    "must be 1 to 255 bytes, not blank and without control characters"
+
+data Line { local_port: Id, remote_chassis_id: Id, remote_port: Id }
+type Lines = List<Line> where it.size <= max_neighbors
+
+// `neighbors` has no default, or a reply that left it out would erase the device's links.
+data Reply is Json { chassis_id: Id, neighbors: Lines }
+
+// This only fails if the poll couldn't be made, which says nothing about the device.
+pub fn Devices.poll(self, address: Str) -> Outcome {
+  request = web.Request { max_body: max_reply_bytes }
+  match @simulator.send("/devices/{address}/neighbors", request) {
+    :response(response) if response.status == 200 => read_reply(address, response.body)
+    :response(_) | :not_sent(_) | :lost(_) => :failed(:unreachable)
+    :too_large(_, _) | :truncated(_, _) => :failed(:bad_reply)
+    :timed_out => :failed(:timed_out)
+    :canceled(_) => fail error.unavailable("the poll was canceled")
+    :invalid(why) => panic("a poll of an IP address is a valid request: {why}")
+  }
+}
+
+// One bad line fails the whole reply, since skipping it would take its link off the map.
+fn read_reply(address: Str, body: [u8]) -> Outcome {
+  reply = json.decode<Reply>(body) catch e {
+    Log.line("the device at {address} sent a bad reply: {e}")
+    return :failed(:bad_reply)
+  }
+
+  neighbors = reply.neighbors.map(line => Neighbor {
+    port: line.local_port,
+    remote: End { device: chassis.spelling(line.remote_chassis_id), port: line.remote_port },
+  })
+
+  :answered(Report { address, device: chassis.spelling(reply.chassis_id), neighbors })
+}
