@@ -1,12 +1,15 @@
-// The management addresses that engineers have registered.
+// The management addresses that engineers have registered, and the job that polls them.
 import addr { Addr }
 import error
 import json { Json }
 import sql { Row }
 import server/db { Tx }
 import server/http { Created, SignedIn }
+import server/jobs
+import server/jobs_sql
 import server/tables
 import server/verbs { Verbs }
+import ./devices { Devices, Failure, Outcome }
 
 pub type Addresses {}
 
@@ -15,13 +18,30 @@ Addresses is tables.Shared {
   fixed = ["ip"]
 }
 
-pub fn add_routes(edit router: http.Router<Text>) { router.change("POST /addresses", add_address) }
+// How an address's last poll went. It's `pending` until the first.
+pub type Status = pending | answering | failing
+pub Status is Json, Row
+
+pub data Address is Row {
+  ip: Text,
+  status: Status,
+  failure: Failure?,
+  device: Text?,  // the chassis id that it last answered with
+  last_polled_at: Moment?,
+  last_answered_at: Moment?,
+}
+
+pub Address is Json { writes_null = true }
+
+pub fn add_routes(edit router: http.Router<Text>) {
+  router.change("POST /addresses", add_address)
+  router.read("GET /addresses/:ip", show_address)
+}
 
 // An address is saved in one spelling, so that it can't be registered twice under two.
 fn spelling(ip: Addr) -> Text { "{ip.unmapped()}" }
 
 data NewAddress is Json { ip: Addr }
-data Address is Json, Row { ip: Text }
 
 fn add_address(_: SignedIn<Text>, edit tx: Tx, new: NewAddress) -> Created<Address> {
   added = tx.execute_one<Address>("""
@@ -30,4 +50,42 @@ fn add_address(_: SignedIn<Text>, edit tx: Tx, new: NewAddress) -> Created<Addre
     """)
 
   Created(added else fail error.conflict(code: "already_registered"))
+}
+
+fn show_address(_: SignedIn<Text>, ip: Addr) -> Address {
+  error.found(db.one<Address>("select * from {Addresses.rows()} where ip = {spelling(ip)}"))
+}
+
+// ## Polling
+
+data Due is Row { id: Int, ip: Text }
+
+// Polls each address as soon as it's registered, and again `interval` after each poll has ended.
+pub fn poll_forever(network: Devices, interval: Duration) {
+  jobs_sql.run_due(
+    "polls",
+    () => Addresses.rows(),
+    "next_poll_at",
+    once_per: "polls",
+    begin_poll,
+    job => network.poll(job.value),
+    (tx, due, outcome) => save_poll(edit tx, due, outcome, interval),
+    jobs.Options { max_concurrent: 64 },
+  )
+}
+
+// A poll only reads, so one that a crash cut short is simply made again.
+fn begin_poll(edit _tx: Tx, due: Due, _was_cut_short: Bool) -> Text? { copy due.ip }
+
+fn save_poll(edit tx: Tx, found: Due?, outcome: Outcome, interval: Duration) {
+  due = found else return
+  var changes: sql.Assign<Addresses, sql.Everyone> = match outcome {
+    :answered(report) => """
+      status = {Status.answering}, failure = null, device = {report.device}, last_answered_at = now()
+      """
+    :failed(failure) => "status = {Status.failing}, failure = {failure}"
+  }
+
+  changes.add("polls = polls + 1, last_polled_at = now(), next_poll_at = now() + {interval}")
+  tx.must_change("update {Addresses.rows()} set {changes} where id = {due.id}")
 }

@@ -1,8 +1,10 @@
 import tasks
-import server/scenarios { anonymous }
-import ./helpers { register, with_server }
+import server/scenarios { Peers, anonymous, becomes_true, checkpoint, kill, set_peer, start, wait }
+import ./helpers {
+  FakeSimulator, ann, register, wait_for_first_polls, wait_for_next_polls, with_server,
+}
 
-with scenarios
+with scenarios, Peers = FakeSimulator {}
 
 test "an address is registered once, however it's spelled" {
   with_server(() => {
@@ -31,5 +33,84 @@ test "when several engineers register an address at once, one of them adds it" {
 test "a stranger can't register an address" {
   with_server(() => {
     expect anonymous().post("/addresses", `{"ip":"10.0.0.1"}`).status() == 401
+  })
+}
+
+fn shown(ip: Str, field: Str) -> Text { ann().get("/addresses/{ip}").text_at(field) }
+
+test "an address is polled at once, and then on its schedule" {
+  with_server(() => {
+    Peers.answer("2001:db8::1", "x", [])
+    since = checkpoint()
+    expect register("2001:db8::1").text_at("status") == "pending"
+    wait_for_first_polls()
+    expect shown("2001:DB8::1", "status") == "answering" and shown("2001:db8::1", "device") == "x"
+    wait(35s)
+    expect since.outgoing_calls("GET").size == 4
+    expect ann().get("/addresses/10.0.0.9").status() == 404
+  })
+}
+
+test "an address that stops answering shows why and since when, until it answers again" {
+  with_server(() => {
+    Peers.answer("10.0.0.1", "x", [])
+    _ = register("10.0.0.1")
+    wait_for_first_polls()
+    answered_at = shown("10.0.0.1", "last_answered_at")
+
+    failure = each("unreachable", "bad_reply", "timed_out")
+    match failure {
+      "unreachable" => Peers.switch_off("10.0.0.1")
+      "bad_reply" => Peers.garble("10.0.0.1")
+      else => Peers.answer("10.0.0.1", "x", [], delay: 6s)
+    }
+
+    wait(16s)
+    expect shown("10.0.0.1", "status") == "failing" and shown("10.0.0.1", "failure") == failure
+    expect shown("10.0.0.1", "last_answered_at") == answered_at
+      and shown("10.0.0.1", "device") == "x"
+
+    Peers.answer("10.0.0.1", "x", [])
+    wait_for_next_polls()
+    expect shown("10.0.0.1", "status") == "answering"
+    expect ann().get("/addresses/10.0.0.1").json_at("failure") == "null"
+  })
+}
+
+test "devices that hang don't hold up one that answers" {
+  with_server(() => {
+    for n in 1..=20 {
+      Peers.answer("10.0.1.{n}", "slow", [], delay: 1m)
+      _ = register("10.0.1.{n}")
+    }
+
+    Peers.answer("10.0.0.1", "x", [])
+    _ = register("10.0.0.1")
+    wait_for_first_polls()
+    expect shown("10.0.0.1", "status") == "answering"
+  })
+}
+
+test "a poll that a crash cuts short is made again, and isn't counted against the device" {
+  with_server(() => {
+    Peers.answer("10.0.0.1", "x", [], delay: 3s)
+    _ = register("10.0.0.1")
+    wait_for_first_polls()
+    kill()
+    start([])
+    expect becomes_true(1m, () => shown("10.0.0.1", "status") != "pending")
+    expect shown("10.0.0.1", "status") == "answering"
+  })
+}
+
+test "polling goes on after the database has been down" {
+  with_server(() => {
+    _ = register("10.0.0.1")
+    wait_for_first_polls()
+    set_peer("sql", :down)
+    wait(30s)
+    set_peer("sql", :ok)
+    Peers.answer("10.0.0.1", "x", [])
+    expect becomes_true(1m, () => ann().get("/addresses/10.0.0.1").contains("answering"))
   })
 }

@@ -33,7 +33,14 @@ test "a MAC address has one spelling" {
 }
 
 test "any other id is left as it is" {
-  id = each("", "Core-1", "001A2B3C4D5E", "00:1A:2B:3C:4D", "00:1A-2B:3C:4D:5E", "00:1A:2B:3C:4D:5G")
+  id = each(
+    "",
+    "Core-1",
+    "001A2B3C4D5E",
+    "00:1A:2B:3C:4D",
+    "00:1A-2B:3C:4D:5E",
+    "00:1A:2B:3C:4D:5G",
+  )
   expect spelling(id) == id
 }
 

@@ -1,22 +1,31 @@
-// What the scenes share. They run the real server beside an empty database, on a simulated network
-// and clock.
-import json
+// What the scenes share. They run the real server beside an empty database and a fake simulator, on
+// a simulated network and clock.
+import json { Json }
 import server/db { Schema }
-import server/scenarios { Reply, TestClient, as_user }
+import server/scenarios {
+  FakeResponse, PeerRequest, Peers, Reply, TestClient, as_user, peer_address, wait,
+}
 import server/test_db
 import ./database
 import ./main
 
 const token: Str = "anns-token-for-the-tests"
 
+// Each address is polled every ten seconds.
 pub fn with_server(scene: fn()) {
-  test_db.run(
-    main.main,
-    database.Migrations.steps,
-    settings: ["ENGINEER_TOKENS=ann:{token}"],
-    scene,
-  )
+  settings: [Str] = [
+    "ENGINEER_TOKENS=ann:{token}",
+    "SIMULATOR_URL={peer_address("simulator")}",
+    "POLL_INTERVAL=10s",
+  ]
+
+  test_db.run(main.main, database.Migrations.steps, settings: settings, scene)
 }
+
+// Waits for new addresses to be polled, but not for the others to be polled again.
+pub fn wait_for_first_polls() { wait(1s) }
+
+pub fn wait_for_next_polls() { wait(11s) }
 
 pub fn ann() -> TestClient {
   as_user("ann").with_header("authorization", "Bearer {token}")
@@ -25,3 +34,29 @@ pub fn ann() -> TestClient {
 pub fn register(ip: Str) -> Reply {
   ann().post("/addresses", json.object().put("ip", ip).finish())
 }
+
+pub shared type FakeSimulator { pub replies: Map<Text, FakeResponse> = Map() }
+
+pub FakeSimulator is Peers {
+  fn respond(edit self, request: PeerRequest) -> FakeResponse {
+    ["GET", "devices", ip, "neighbors"] = request.route else panic("the server only polls")
+    @replies.get(ip) else FakeResponse { status: 504 }
+  }
+}
+
+data Line is Json { local_port: Text, remote_chassis_id: Text, remote_port: Text }
+
+// Each line of the table is like "1 y 2", where the device's port 1 sees port 2 of y.
+pub fn FakeSimulator.answer(edit self, ip: Str, device: Str, lines: [Text], delay: Duration = 0s) {
+  neighbors = lines.map(line => {
+    [local_port, remote_chassis_id, remote_port] = line.words().list() else panic("three words")
+    Line { local_port, remote_chassis_id, remote_port }
+  })
+
+  body = json.object().put("chassis_id", device).put("neighbors", neighbors).finish()
+  @replies[ip] = FakeResponse { body, delay_ms: delay.ms() }
+}
+
+pub fn FakeSimulator.garble(edit self, ip: Str) { @replies[ip] = FakeResponse { body: "<html>" } }
+
+pub fn FakeSimulator.switch_off(edit self, ip: Str) { _ = @replies.swap_remove(ip) }

@@ -1,17 +1,30 @@
 // Polls devices for their neighbor tables, and merges those into one map of the network. Any number
 // of copies can share the database. NOTES.md lists the rules that must always hold.
+import client
 import cores
 import settings
+import web { Http }
 import server/auth
 import server/config
 import server/db { Db }
 import server/http
 import ./addresses
 import ./database
+import ./devices { Devices }
 
-fn add_routes(edit router: http.Router<Text>) {
+fn poll_interval() -> Duration {
+  interval = settings.duration("POLL_INTERVAL") else 1m
+  if not (1s <= interval <= 24h) {
+    fail settings.invalid("POLL_INTERVAL", "must be from 1s to 24h")
+  }
+
+  interval
+}
+
+fn add_routes(edit router: http.Router<Text>, network: Devices, interval: Duration) {
   router.ignore_idempotency_keys()  // Repeating a request never does anything twice.
   addresses.add_routes(edit router)
+  router.background(() => addresses.poll_forever(network, interval))
   router.health("/healthz", () => true)
 }
 
@@ -19,6 +32,8 @@ fn main() {
   host = settings.host("HOST") else "127.0.0.1"
   port = settings.port("PORT") else 8080
   engineers = config.tokens_from_env("ENGINEER_TOKENS")
+  network = devices.from_settings()
+  interval = poll_interval()
   http_config = http.Config { max_body: 65_536 }
 
   // Check the settings first, since a migration can't be undone.
@@ -28,14 +43,14 @@ fn main() {
   opened.migrate<database.Migrations>()
 
   cores.each(config.core_count(port), _ => {
-    with Db = opened {
+    with Db = opened, Http = client.new_pool() {
       http.serve(
         host,
         port,
         http_config,
         request => auth.by_token(request.bearer(), engineers),
         http.json_errors,
-        add_routes,
+        router => add_routes(edit router, network, interval),
       )
     }
   })
