@@ -10,6 +10,7 @@ import server/jobs_sql
 import server/tables
 import server/verbs { Verbs }
 import ./devices { Devices, Failure, Outcome }
+import ./saved_map
 
 pub type Addresses {}
 
@@ -88,4 +89,5 @@ fn save_poll(edit tx: Tx, found: Due?, outcome: Outcome, interval: Duration) {
 
   changes.add("polls = polls + 1, last_polled_at = now(), next_poll_at = now() + {interval}")
   tx.must_change("update {Addresses.rows()} set {changes} where id = {due.id}")
+  saved_map.record_poll(edit tx, due.ip, outcome)
 }

@@ -34,5 +34,43 @@ pub Migrations is db.Schema {
         create index address_by_next_poll on address (next_poll_at, id)
         """,
     ),
+    db.step(
+      "create_reports",
+      """
+        create table report (
+          address text collate "C" primary key references address (ip),
+          device text collate "C" not null,
+          is_stale boolean not null);
+        create index report_by_device on report (device);
+        create table neighbor (
+          address text collate "C" references report on delete cascade,
+          port text collate "C",
+          remote_device text collate "C",
+          remote_port text collate "C",
+          primary key (address, port, remote_device, remote_port));
+        create index neighbor_by_remote_device on neighbor (remote_device)
+        """,
+    ),
+    db.step(
+      "create_map",
+      """
+        create table node (
+          device text collate "C" primary key,
+          status text not null,
+          addresses text[] not null);
+        create table link (
+          a_device text collate "C" references node,
+          a_port text collate "C",
+          b_device text collate "C" references node,
+          b_port text collate "C",
+          state text not null,
+          reported_by text not null,
+          stale boolean not null,
+          primary key (a_device, a_port, b_device, b_port),
+          constraint lesser_end_first check ((a_device, a_port) <= (b_device, b_port)),
+          constraint confirmed_by_both check ((state = 'confirmed') = (reported_by = 'both')));
+        create index link_by_b_device on link (b_device)
+        """,
+    ),
   ]
 }

@@ -54,10 +54,13 @@ fn read_reply(address: Str, body: [u8]) -> Outcome {
     return :failed(:bad_reply)
   }
 
-  neighbors = reply.neighbors.map(line => Neighbor {
+  var neighbors = reply.neighbors.map(line => Neighbor {
     port: line.local_port,
     remote: End { device: chassis.spelling(line.remote_chassis_id), port: line.remote_port },
   })
 
+  // A table then equals the saved one, however the device orders or repeats its lines.
+  neighbors.sort()
+  neighbors.dedup()
   :answered(Report { address, device: chassis.spelling(reply.chassis_id), neighbors })
 }

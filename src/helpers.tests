@@ -35,6 +35,31 @@ pub fn register(ip: Str) -> Reply {
   ann().post("/addresses", json.object().put("ip", ip).finish())
 }
 
+// Each is like "x:1 y:2 confirmed by both, stale".
+pub fn listed_links() -> List<Text> {
+  listed("/links", link => {
+    a = "{link.at("a_device").text()}:{link.at("a_port").text()}"
+    b = "{link.at("b_device").text()}:{link.at("b_port").text()}"
+    mark = if link.at("stale").bool() { ", stale" } else { "" }
+    "{a} {b} {link.at("state").text()} by {link.at("reported_by").text()}{mark}"
+  })
+}
+
+// Each is like "x answering at [10.0.0.1 10.0.0.2]".
+pub fn listed_nodes() -> List<Text> {
+  listed("/nodes", node => {
+    addresses = node.at("addresses").decode<List<Text>>().join(" ")
+    "{node.at("device").text()} {node.at("status").text()} at [{addresses}]"
+  })
+}
+
+fn listed(path: Str, describe: fn(json.Node) -> Text fails json.Error) -> List<Text> {
+  page = json.parse(ann().get(path).body)
+  var described = List<Text>()
+  for item in page.at("items").items() { described.push(describe(item)) }
+  described
+}
+
 pub shared type FakeSimulator { pub replies: Map<Text, FakeResponse> = Map() }
 
 pub FakeSimulator is Peers {

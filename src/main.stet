@@ -11,6 +11,7 @@ import server/http
 import ./addresses
 import ./database
 import ./devices { Devices }
+import ./search
 
 fn poll_interval() -> Duration {
   interval = settings.duration("POLL_INTERVAL") else 1m
@@ -24,6 +25,7 @@ fn poll_interval() -> Duration {
 fn add_routes(edit router: http.Router<Text>, network: Devices, interval: Duration) {
   router.ignore_idempotency_keys()  // Repeating a request never does anything twice.
   addresses.add_routes(edit router)
+  search.add_routes(edit router)
   router.background(() => addresses.poll_forever(network, interval))
   router.health("/healthz", () => true)
 }
@@ -39,7 +41,9 @@ fn main() {
   // Check the settings first, since a migration can't be undone.
   http_config.validate(host)
 
-  var opened = db.open_from_settings(db.all_serializable())
+  // When a site goes dark, many neighbors' reports change at once. Serializable transactions would
+  // keep undoing each other, so they take turns on a lock instead (saved_map.stet).
+  var opened = db.open_from_settings(db.all_read_committed())
   opened.migrate<database.Migrations>()
 
   cores.each(config.core_count(port), _ => {

@@ -8,6 +8,7 @@ pub End is Ordered
 
 // A line of a neighbor table. On its own `port`, the device sees `remote`.
 pub data Neighbor { port: Text, remote: End }
+pub Neighbor is Ordered
 
 // What one management address said when it last answered. It's stale if a poll has failed since.
 pub data Report { address: Text, device: Text, neighbors: List<Neighbor>, is_stale: Bool = false }

@@ -1,0 +1,90 @@
+// The map's nodes and links, as they're saved. They always equal the merge of the saved reports,
+// since a report only changes here, in a transaction that merges the devices it bears on again.
+import json { Json }
+import sql { Row }
+import server/db { Tx }
+import server/tables
+import ./devices { Outcome }
+import ./reports
+import ./topology { Report, Reporter, State, Status }
+
+pub data Node is Json, Row { device: Text, status: Status, addresses: List<Text> }
+Node is tables.Shared { name = "node" }
+
+pub data Link is Json, Row {
+  a_device: Text,
+  a_port: Text,
+  b_device: Text,
+  b_port: Text,
+  state: State,
+  reported_by: Reporter,
+  stale: Bool,
+}
+
+Link is tables.Shared { name = "link" }
+
+pub fn nodes() -> sql.Rows<Node> { Node.rows().read_only() }
+pub fn links() -> sql.Rows<Link> { Link.rows().read_only() }
+
+// The caller has locked the address's row, so nothing else can change its report.
+pub fn record_poll(edit tx: Tx, address: Str, outcome: Outcome) {
+  earlier = reports.of_address(edit tx, address)
+  report = match outcome {
+    :answered(answer) => copy answer
+    :failed(_) => (earlier else return).after_failed_poll()
+  }
+
+  if earlier == report { return }  // Most polls find nothing new, and needn't wait for the lock.
+
+  var affected: List<Text> = [report.device]
+  if earlier is some(was) { affected.push_unique(was.device) }
+
+  lock_map(edit tx)
+  reports.save(edit tx, report)
+  merge_again(edit tx, affected)
+}
+
+// Changes to the map take turns, across all copies of the server. Otherwise a link's two ends could
+// be saved at once, each without seeing the other, and leave it one-sided.
+fn lock_map(edit tx: Tx) {
+  _ = tx.one<Text>("select pg_advisory_xact_lock(hashtext(current_schema() || '.map'))::text")
+}
+
+// Rewrites these devices' nodes, and every link that ends at one of them.
+fn merge_again(edit tx: Tx, affected: [Text]) {
+  relevant = reports.about(edit tx, affected)
+  merged_nodes = topology.merge_nodes(relevant)
+    .map((device, node) => Node { device, status: node.status, addresses: node.addresses })
+
+  merged_links = topology.merge_links(relevant).map((cable, link) => Link {
+    a_device: cable.a.device,
+    a_port: cable.a.port,
+    b_device: cable.b.device,
+    b_port: cable.b.port,
+    state: link.state,
+    reported_by: link.reported_by,
+    stale: link.is_stale,
+  })
+
+  removed = tx.execute_all<Link>("""
+    delete from {Link.rows()} where a_device = any({affected}) or b_device = any({affected})
+    returning *
+    """)
+
+  tx.execute("delete from {Node.rows()} where device = any({affected})")
+
+  // Only part of the other devices' reports was read, so one that has a node already keeps it.
+  _ = tx.insert_all(Node.rows(), merged_nodes, on_conflict: "(device) do nothing")
+  _ = tx.insert_all(Link.rows(), merged_links)
+  remove_if_unseen(edit tx, removed.flat_map(link => [copy link.a_device, copy link.b_device]))
+}
+
+// A device that's only known from its neighbors goes with its last link.
+fn remove_if_unseen(edit tx: Tx, candidates: [Text]) {
+  tx.execute("""
+    delete from {Node.rows()}
+    where device = any({candidates}) and status = {Status.unpolled}
+      and not exists (select from {links()} where link.a_device = node.device)
+      and not exists (select from {links()} where link.b_device = node.device)
+    """)
+}

@@ -1,0 +1,68 @@
+import server/scenarios { Peers, set_peer }
+import ./helpers {
+  FakeSimulator, listed_links, listed_nodes, register, wait_for_first_polls, wait_for_next_polls,
+  with_server,
+}
+
+with scenarios, Peers = FakeSimulator {}
+
+fn add_device(ip: Str, device: Str, lines: [Text]) {
+  Peers.answer(ip, device, lines)
+  expect register(ip).status() == 201
+}
+
+test "a device on three addresses is one node, and its link is confirmed by the other end" {
+  with_server(() => {
+    for n in [3, 1, 2] { add_device("10.0.0.{n}", "x", ["1 y 2"]) }
+    wait_for_first_polls()
+    expect listed_nodes() == ["x answering at [10.0.0.1 10.0.0.2 10.0.0.3]", "y unpolled at []"]
+    expect listed_links() == ["x:1 y:2 one_sided by a"]
+
+    add_device("10.0.1.1", "y", ["2 x 1", "2 x 1"])
+    wait_for_first_polls()
+    expect listed_nodes()[1] == "y answering at [10.0.1.1]"
+    expect listed_links() == ["x:1 y:2 confirmed by both"]
+  })
+}
+
+test "failed polls leave the links, as stale, until the devices answer again" {
+  with_server(() => {
+    add_device("10.0.0.1", "x", ["1 y 2", "2 z 1"])
+    add_device("10.0.0.2", "y", ["2 x 1"])
+    wait_for_first_polls()
+
+    set_peer("simulator", each(:down, :drop, :status(500)))
+    wait_for_next_polls()
+    expect listed_links() == ["x:1 y:2 confirmed by both, stale", "x:2 z:1 one_sided by a, stale"]
+    expect listed_nodes()
+      == ["x silent at [10.0.0.1]", "y silent at [10.0.0.2]", "z unpolled at []"]
+
+    set_peer("simulator", :ok)
+    wait_for_next_polls()
+    expect listed_links() == ["x:1 y:2 confirmed by both", "x:2 z:1 one_sided by a"]
+  })
+}
+
+test "an unplugged cable leaves the map, with a device that was only seen through it" {
+  with_server(() => {
+    add_device("10.0.0.1", "x", ["1 y 2", "2 z 1"])
+    wait_for_first_polls()
+    Peers.answer("10.0.0.1", "x", ["1 y 2"])
+    wait_for_next_polls()
+    expect listed_links() == ["x:1 y:2 one_sided by a"]
+    expect listed_nodes() == ["x answering at [10.0.0.1]", "y unpolled at []"]
+  })
+}
+
+test "an address that answers with a new chassis id moves to that node" {
+  with_server(() => {
+    add_device("10.0.0.1", "x", ["1 y 2"])
+    add_device("10.0.0.2", "y", ["2 x 1"])
+    wait_for_first_polls()
+    Peers.answer("10.0.0.1", "z", ["1 y 2"])
+    wait_for_next_polls()
+    expect listed_links() == ["x:1 y:2 one_sided by b", "y:2 z:1 one_sided by b"]
+    expect listed_nodes()
+      == ["x unpolled at []", "y answering at [10.0.0.2]", "z answering at [10.0.0.1]"]
+  })
+}
