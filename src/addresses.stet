@@ -37,6 +37,7 @@ pub Address is Json { writes_null = true }
 pub fn add_routes(edit router: http.Router<Text>) {
   router.change("POST /addresses", add_address)
   router.read("GET /addresses/:ip", show_address)
+  router.change("DELETE /addresses/:ip", remove_address)
 }
 
 // An address is saved in one spelling, so that it can't be registered twice under two.
@@ -55,6 +56,16 @@ fn add_address(_: SignedIn<Text>, edit tx: Tx, new: NewAddress) -> Created<Addre
 
 fn show_address(_: SignedIn<Text>, ip: Addr) -> Address {
   error.found(db.one<Address>("select * from {Addresses.rows()} where ip = {spelling(ip)}"))
+}
+
+// What only this address reported leaves the map with it.
+fn remove_address(_: SignedIn<Text>, edit tx: Tx, ip: Addr) {
+  // The row is locked before the map is, as in a poll, so the two can't deadlock.
+  id = error.found(
+    tx.one<Int>("select id from {Addresses.rows()} where ip = {spelling(ip)} for update")
+  )
+  saved_map.forget_address(edit tx, spelling(ip))
+  tx.must_change("delete from {Addresses.rows()} where id = {id}")
 }
 
 // ## Polling
@@ -79,7 +90,7 @@ pub fn poll_forever(network: Devices, interval: Duration) {
 fn begin_poll(edit _tx: Tx, due: Due, _was_cut_short: Bool) -> Text? { copy due.ip }
 
 fn save_poll(edit tx: Tx, found: Due?, outcome: Outcome, interval: Duration) {
-  due = found else return
+  due = found else return  // It was unregistered during the poll.
   var changes: sql.Assign<Addresses, sql.Everyone> = match outcome {
     :answered(report) => """
       status = {Status.answering}, failure = null, device = {report.device}, last_answered_at = now()

@@ -66,8 +66,8 @@ fn assemble(heads: [Head], lines: [Line]) -> List<Report> {
 
 // Replaces the report of its address. It mustn't list a neighbor twice.
 pub fn save(edit tx: Tx, report: Report) {
-  tx.execute("delete from {Head.rows()} where address = {report.address}")  // and so its lines
   address = report.address
+  remove(edit tx, address)
   tx.insert(Head.rows(), Head { address, device: report.device, is_stale: report.is_stale })
   _ = tx.insert_all(
     Line.rows(),
@@ -78,4 +78,9 @@ pub fn save(edit tx: Tx, report: Report) {
       remote_port: neighbor.remote.port,
     }),
   )
+}
+
+// Its lines go with it.
+pub fn remove(edit tx: Tx, address: Str) {
+  tx.execute("delete from {Head.rows()} where address = {address}")
 }

@@ -44,6 +44,14 @@ pub fn record_poll(edit tx: Tx, address: Str, outcome: Outcome) {
   merge_again(edit tx, affected)
 }
 
+// The caller has locked the address's row here too.
+pub fn forget_address(edit tx: Tx, address: Str) {
+  report = reports.of_address(edit tx, address) else return
+  lock_map(edit tx)
+  reports.remove(edit tx, address)
+  merge_again(edit tx, [report.device])
+}
+
 // Changes to the map take turns, across all copies of the server. Otherwise a link's two ends could
 // be saved at once, each without seeing the other, and leave it one-sided.
 fn lock_map(edit tx: Tx) {

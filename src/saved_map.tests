@@ -1,7 +1,7 @@
-import server/scenarios { Peers, set_peer }
+import server/scenarios { Peers, set_peer, wait }
 import ./helpers {
-  FakeSimulator, listed_links, listed_nodes, register, wait_for_first_polls, wait_for_next_polls,
-  with_server,
+  FakeSimulator, ann, listed_links, listed_nodes, register, wait_for_first_polls,
+  wait_for_next_polls, with_server,
 }
 
 with scenarios, Peers = FakeSimulator {}
@@ -64,5 +64,33 @@ test "an address that answers with a new chassis id moves to that node" {
     expect listed_links() == ["x:1 y:2 one_sided by b", "y:2 z:1 one_sided by b"]
     expect listed_nodes()
       == ["x unpolled at []", "y answering at [10.0.0.2]", "z answering at [10.0.0.1]"]
+  })
+}
+
+test "unregistering an address takes away what only it reported" {
+  with_server(() => {
+    add_device("10.0.0.1", "x", ["1 y 2", "2 z 1"])
+    add_device("10.0.0.2", "x", ["1 y 2"])
+    wait_for_first_polls()
+
+    expect ann().delete("/addresses/10.0.0.1").status() == 204
+    expect ann().delete("/addresses/10.0.0.1").status() == 404
+    expect listed_links() == ["x:1 y:2 one_sided by a"]
+    expect listed_nodes() == ["x answering at [10.0.0.2]", "y unpolled at []"]
+
+    expect ann().delete("/addresses/10.0.0.2").status() == 204
+    expect listed_links().is_empty() and listed_nodes().is_empty()
+  })
+}
+
+test "an answer that arrives after its address was unregistered is dropped" {
+  with_server(() => {
+    Peers.answer("10.0.0.1", "x", ["1 y 2"], delay: 3s)
+    _ = register("10.0.0.1")
+    wait_for_first_polls()
+    expect ann().delete("/addresses/10.0.0.1").status() == 204
+    add_device("10.0.0.1", "z", [])
+    wait(5s)
+    expect listed_links().is_empty() and listed_nodes() == ["z answering at [10.0.0.1]"]
   })
 }
