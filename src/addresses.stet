@@ -34,6 +34,8 @@ pub data Address is Row {
 
 pub Address is Json { writes_null = true }
 
+pub fn registered() -> sql.Rows<Addresses> { Addresses.rows().read_only() }
+
 pub fn add_routes(edit router: http.Router<Text>) {
   router.change("POST /addresses", add_address)
   router.read("GET /addresses/:ip", show_address)
@@ -41,7 +43,7 @@ pub fn add_routes(edit router: http.Router<Text>) {
 }
 
 // An address is saved in one spelling, so that it can't be registered twice under two.
-fn spelling(ip: Addr) -> Text { "{ip.unmapped()}" }
+pub fn spelling(ip: Addr) -> Text { "{ip.unmapped()}" }
 
 data NewAddress is Json { ip: Addr }
 

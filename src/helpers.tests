@@ -36,8 +36,8 @@ pub fn register(ip: Str) -> Reply {
 }
 
 // Each is like "x:1 y:2 confirmed by both, stale".
-pub fn listed_links() -> List<Text> {
-  listed("/links", link => {
+pub fn listed_links(filter: Str = "") -> List<Text> {
+  listed("/links", filter, link => {
     a = "{link.at("a_device").text()}:{link.at("a_port").text()}"
     b = "{link.at("b_device").text()}:{link.at("b_port").text()}"
     mark = if link.at("stale").bool() { ", stale" } else { "" }
@@ -46,15 +46,15 @@ pub fn listed_links() -> List<Text> {
 }
 
 // Each is like "x answering at [10.0.0.1 10.0.0.2]".
-pub fn listed_nodes() -> List<Text> {
-  listed("/nodes", node => {
+pub fn listed_nodes(filter: Str = "") -> List<Text> {
+  listed("/nodes", filter, node => {
     addresses = node.at("addresses").decode<List<Text>>().join(" ")
     "{node.at("device").text()} {node.at("status").text()} at [{addresses}]"
   })
 }
 
-fn listed(path: Str, describe: fn(json.Node) -> Text fails json.Error) -> List<Text> {
-  page = json.parse(ann().get(path).body)
+fn listed(path: Str, filter: Str, describe: fn(json.Node) -> Text fails json.Error) -> List<Text> {
+  page = json.parse(ann().get("{path}?filter={filter.percent_encode()}").body)
   var described = List<Text>()
   for item in page.at("items").items() { described.push(describe(item)) }
   described

@@ -1,0 +1,102 @@
+import server/scenarios { Peers, anonymous }
+import ./helpers {
+  FakeSimulator, ann, listed_links, listed_nodes, register, wait_for_first_polls,
+  wait_for_next_polls, with_server,
+}
+
+with scenarios, Peers = FakeSimulator {}
+
+const mac: Str = "00:1a:2b:3c:4d:5e"
+
+const mac_x: Str = "00:1a:2b:3c:4d:5e:9 x:3 one_sided by b"
+const x_y: Str = "x:1 y:2 confirmed by both"
+const x_z: Str = "x:2 z:1 confirmed by both, stale"
+
+// x has two addresses, z has stopped answering, and 10.0.0.9 never has.
+fn with_network(scene: fn()) {
+  with_server(() => {
+    for ip in ["10.0.0.1", "2001:db8::1"] { Peers.answer(ip, "x", ["1 y 2", "2 z 1", "3 {mac} 9"]) }
+    Peers.answer("10.0.0.2", "y", ["2 x 1"])
+    Peers.answer("10.0.0.3", "z", ["1 x 2"])
+    for ip in ["10.0.0.1", "2001:db8::1", "10.0.0.2", "10.0.0.3", "10.0.0.9"] { _ = register(ip) }
+    wait_for_first_polls()
+    Peers.switch_off("10.0.0.3")
+    wait_for_next_polls()
+    scene()
+  })
+}
+
+test "links are found by a device or a port at either end" {
+  with_network(() => {
+    expect listed_links(" ") == [mac_x, x_y, x_z]
+    expect listed_links(`device = "x"`) == [mac_x, x_y, x_z]
+    expect listed_links(`device = "y"`) == [x_y]
+    expect listed_links(`device = "001A.2B3C.4D5E"`) == [mac_x]
+    expect listed_links(`port = "2"`) == [x_y, x_z]
+    expect listed_links(`device = "z" and peer = "x"`) == [x_z]
+    expect listed_links(`device != "z" and peer != "z"`) == [mac_x, x_y]
+    expect listed_links(`address.ip = "10.0.0.2"`) == [x_y]
+    expect listed_links(`device = "' or 1 = 1 --"`).is_empty()
+  })
+}
+
+test "a device and a port have to be at the same end" {
+  with_network(() => {
+    expect listed_links(`device = "x" and port = "2"`) == [x_z]
+    expect listed_links(`device = "x" and peer_port = "2"`) == [x_y]
+  })
+}
+
+test "links are found by their state, and by which end reports them" {
+  with_network(() => {
+    expect listed_links(`state = "confirmed"`) == [x_y, x_z]
+    expect listed_links(`state = "one_sided"`) == [mac_x]
+    expect listed_links(`stale`) == [x_z]
+    expect listed_links(`device starts_with "00:" and not reported`) == [mac_x]
+    expect listed_links(`device = "x" and not reported`).is_empty()
+    expect listed_links(`node.status = "silent"`) == [x_z]
+  })
+}
+
+test "engineers see which devices and addresses have stopped answering" {
+  with_network(() => {
+    expect listed_nodes(`status = "silent"`) == ["z silent at [10.0.0.3]"]
+    expect listed_nodes(`address.ip = "2001:DB8:0::1"`) == ["x answering at [10.0.0.1 2001:db8::1]"]
+
+    failing = ann().get("/addresses?filter={`status = "failing"`.percent_encode()}")
+    expect failing.int_at("items.size") == 2
+    expect failing.text_at("items.0.ip") == "10.0.0.3" and failing.text_at("items.0.device") == "z"
+    expect failing.text_at("items.1.ip") == "10.0.0.9"
+      and failing.json_at("items.1.device") == "null"
+  })
+}
+
+test "a search's results come in pages" {
+  with_network(() => {
+    path = "/links?limit=2&filter={`device = "x"`.percent_encode()}"
+    first = ann().get(path)
+    second = ann().get("{path}&after={first.text_at("next")}")
+    expect first.int_at("items.size") == 2 and second.int_at("items.size") == 1
+    expect second.text_at("items.0.b_device") == "z" and not second.contains("next")
+  })
+}
+
+test "a search that can't be read gets 400" {
+  with_server(() => {
+    deep = "(".repeat(3000) + "stale" + ")".repeat(3000)
+    for filter in ["device =", `colour = "red"`, "port = 2", "a; drop table link", deep] {
+      expect ann().get("/links?filter={filter.percent_encode()}").status() == 400
+    }
+  })
+}
+
+test "a stranger sees nothing and changes nothing" {
+  with_network(() => {
+    stranger = each(anonymous(), anonymous().with_header("authorization", "Bearer a-guess"))
+    for path in ["/links", "/nodes", "/addresses", "/addresses/10.0.0.1"] {
+      expect stranger.get(path).status() == 401
+    }
+
+    expect stranger.delete("/addresses/10.0.0.1").status() == 401
+  })
+}
