@@ -1,5 +1,6 @@
 // The routes that list links, nodes and addresses, and the searches that engineers type for them.
 import addr
+import error
 import filters { Filter, Value }
 import sql { Row }
 import server/db { Page }
@@ -9,6 +10,7 @@ import server/owned
 import server/verbs { Verbs }
 import ./addresses { Address }
 import ./chassis
+import ./devices { Failure }
 import ./saved_map { Link, Node }
 import ./topology { Reporter, State }
 
@@ -44,7 +46,44 @@ fn list_addresses(_: SignedIn<Text>, search: Search, paging: Paging) -> Page<Add
 
 fn Search.of(self, table: Str) -> db_query.Query {
   filter = if @filter.is_blank() { filters.everything() } else { filters.parse(@filter) }
-  db_query.build(table, filter, [], table_for)
+  query = db_query.build(table, filter, [], table_for)  // This also limits the filter's depth.
+  check_choices(table, filter)
+  query
+}
+
+// ## Fields with a few choices
+
+// `state = "stale"` or `status = "down"` would find nothing, and look like good news.
+fn check_choices(table: Str, filter: Filter) {
+  match filter {
+    :all_of(parts) | :any_of(parts) | :none_of(parts) => for part in parts {
+      check_choices(table, part)
+    }
+    :exists(related, inner) =>
+      check_choices(if related.text == "node" { "nodes" } else { "addresses" }, inner)
+    :compare(:field(field), :equal, :value(value)) => check_choice(table, field, value)
+    :compare(:value(value), :equal, :field(field)) => check_choice(table, field, value)
+    :one_of(:field(field), values) => for value in values { check_choice(table, field, value) }
+    :compare(_, _, _) | :one_of(_, _) | :is_null(_) => {}
+  }
+}
+
+fn check_choice(table: Str, field: filters.Name, value: Value) {
+  :text(given) = value else return
+  if field.levels_up > 0 { return }  // It's a field of another table.
+  match (table, field.text[..]) {
+    ("ends", "state") if State.from_name(given) is none =>
+      fail error.bad_request("state is confirmed or one_sided, and stale is a field of its own")
+    ("ends", "reported_by") if Reporter.from_name(given) is none =>
+      fail error.bad_request("reported_by is a, b or both")
+    ("nodes", "status") if topology.Status.from_name(given) is none =>
+      fail error.bad_request("a node's status is answering, silent or unpolled")
+    ("addresses", "status") if addresses.Status.from_name(given) is none =>
+      fail error.bad_request("an address's status is pending, answering or failing")
+    ("addresses", "failure") if Failure.from_name(given) is none =>
+      fail error.bad_request("failure is unreachable, timed_out or bad_reply")
+    else => {}
+  }
 }
 
 // ## What a search can name

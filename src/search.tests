@@ -84,9 +84,36 @@ test "a search's results come in pages" {
 test "a search that can't be read gets 400" {
   with_server(() => {
     deep = "(".repeat(3000) + "stale" + ")".repeat(3000)
-    for filter in ["device =", `colour = "red"`, "port = 2", "a; drop table link", deep] {
+    for filter in [
+      "device =",
+      `colour = "red"`,
+      "port = 2",
+      "a; drop table link",
+      "port = '\u{0}'",
+      deep,
+    ] {
       expect ann().get("/links?filter={filter.percent_encode()}").status() == 400
     }
+  })
+}
+
+test "a state that doesn't exist is refused, and doesn't just find nothing" {
+  with_server(() => {
+    refused = ann().get("/links?filter={`state = "one-sided"`.percent_encode()}")
+    expect refused.status() == 400 and refused.contains("confirmed or one_sided")
+
+    for (path, filter) in [
+      ("/links", `stale or state != "stale"`),
+      ("/links", `state in ("confirmed", "Confirmed")`),
+      ("/links", `node.status = "failing"`),
+      ("/nodes", `"down" = status`),
+      ("/nodes", `address.status = "silent"`),
+      ("/addresses", `failure = "timeout"`),
+    ] {
+      expect ann().get("{path}?filter={filter.percent_encode()}").status() == 400
+    }
+
+    expect listed_nodes(`status = "answering" and address.status = "failing"`).is_empty()
   })
 }
 
