@@ -1,0 +1,189 @@
+// The whole service, against a plain model of the spec, and under races and faults.
+import tasks
+import server/scenarios { Peers, becomes_true, kill, start, wait }
+import ./helpers {
+  FakeSimulator, ann, listed_links, listed_nodes, register, wait_for_first_polls,
+  wait_for_next_polls, with_server,
+}
+
+with scenarios, Peers = FakeSimulator {}
+
+// With so few of each, random tables often agree and often clash.
+type Device = x | y | z
+type Port = p | q
+type Slot = Int where 1 <= it <= 4
+
+data Line { port: Port, remote: Device, remote_port: Port }
+type Lines = List<Line> where it.size <= 8
+
+type Change = answer(Slot, Device, Lines) | switch_off(Slot) | unregister(Slot) | restart
+type Round = List<Change> where it.size <= 4
+type Rounds = List<Round> where it.size <= 4
+
+data Table { device: Device, lines: List<Line> }
+
+// A registered address: what a poll gets now, and what the last successful one got.
+data Polled { now: Table? = none, learned: Table? = none }
+
+// It calls nothing of the service's, and tries every device and port.
+data Model { addresses: Map<Int, Polled> = Map() }
+
+fn ip(slot: Int) -> Text { "10.0.0.{slot}" }
+
+fn Model.reports(self, device: Device, line: Line, must_answer: Bool = false) -> Bool {
+  @addresses.any((_, it) => {
+    it.learned is some(table)
+      and table.device == device
+      and table.lines.has(line)
+      and (it.now is not none or not must_answer)
+  })
+}
+
+fn Model.link(self, a: Device, a_port: Port, b: Device, b_port: Port) -> Text? {
+  from_a = Line { port: a_port, remote: b, remote_port: b_port }
+  from_b = Line { port: b_port, remote: a, remote_port: a_port }
+  (by_a, by_b) = (@reports(a, from_a), @reports(b, from_b))
+  state = match (by_a, by_b) {
+    (true, true) => "confirmed by both"
+    (true, false) => "one_sided by a"
+    (false, true) => "one_sided by b"
+    (false, false) => return none
+  }
+
+  is_current = by_a == @reports(a, from_a, must_answer: true)
+    and by_b == @reports(b, from_b, must_answer: true)
+  "{a}:{a_port} {b}:{b_port} {state}{if is_current { "" } else { ", stale" }}"
+}
+
+fn Model.links(self) -> List<Text> {
+  ends = Device.all.flat_map(device => Port.all.map(port => (device, port)))
+  var links = List<Text>()
+  for at, (a, a_port) in ends {
+    for (b, b_port) in ends[at..] {
+      if @link(a, a_port, b, b_port) is some(link) { links.push(link) }
+    }
+  }
+
+  links
+}
+
+fn Model.node(self, device: Device) -> Text? {
+  slots = @addresses.keys().sorted().filter(slot => @addresses[slot].learned?.device == device)
+  if slots.is_empty() {
+    is_linked = @links().any(link => link.contains("{device}:"))
+    return if is_linked { "{device} unpolled at []" } else { none }
+  }
+
+  status = if slots.any(slot => @addresses[slot].now is not none) { "answering" } else { "silent" }
+  "{device} {status} at [{slots.map(slot => ip(slot)).join(" ")}]"
+}
+
+fn Model.apply(edit self, change: Change) {
+  match change {
+    :answer(slot, device, lines) => {
+      Peers.answer(ip(slot), "{device}", lines.map(it => "{it.port} {it.remote} {it.remote_port}"))
+      expect register(ip(slot)).status() == if @addresses.has(slot) { 409 } else { 201 }
+      table = Table { device, lines }
+      @addresses[slot] = Polled { now: table, learned: table }
+    }
+    :switch_off(slot) => {
+      Peers.switch_off(ip(slot))
+      if edit @addresses.get(slot) is some(polled) { polled.now = none }
+    }
+    :unregister(slot) => {
+      status = ann().delete("/addresses/{ip(slot)}").status()
+      expect status == if @addresses.swap_remove(slot) is none { 404 } else { 204 }
+    }
+    :restart => {
+      kill()
+      start([])
+    }
+  }
+}
+
+fn Change.slot(self) -> Int? {
+  match self {
+    :answer(slot, _, _) | :switch_off(slot) | :unregister(slot) => slot
+    :restart => none
+  }
+}
+
+test "the map agrees with a plain model after each round of polls" (rounds: Rounds) {
+  set_time_limit(5m)
+  with_server(() => {
+    var model = Model {}
+    for round in rounds {
+      var changed = Set<Int>()
+      for change in round {
+        // A second change to an address waits for a poll to have seen the first.
+        if change.slot() is some(slot) and not changed.add(slot) { wait_for_next_polls() }
+        model.apply(change)
+      }
+
+      // After a restart, a poll that was under way waits for its lease to end.
+      if round.has(:restart) { wait(20s) }
+      wait_for_next_polls()
+      expect listed_links() == model.links()
+      expect listed_nodes() == Device.all.filter_map(device => model.node(device))
+    }
+  })
+}
+
+// x has two addresses, and is cabled to y, which is cabled to z.
+fn wire_network() {
+  Peers.answer(ip(1), "x", ["p y p"])
+  Peers.answer(ip(2), "x", ["p y p"])
+  Peers.answer(ip(3), "y", ["p x p", "q z p"])
+  Peers.answer(ip(4), "z", ["p y q"])
+}
+
+const wired_links: List<Text> = ["x:p y:p confirmed by both", "y:q z:p confirmed by both"]
+
+const wired_nodes: List<Text> = [
+  "x answering at [10.0.0.1 10.0.0.2]",
+  "y answering at [10.0.0.3]",
+  "z answering at [10.0.0.4]",
+]
+
+test "answers that are saved at the same time make the same map in any order" {
+  with_server(() => {
+    wire_network()
+    simulate(only: [], () => {
+      _ = tasks.map_index(4, i => register(ip(i + 1)))
+      wait_for_first_polls()
+    })
+
+    expect becomes_true(2s, () => listed_links() == wired_links and listed_nodes() == wired_nodes)
+  })
+}
+
+test "addresses that are unregistered while others are polled leave nothing behind" {
+  with_server(() => {
+    wire_network()
+    for slot in 1..=3 { _ = register(ip(slot)) }
+    wait_for_first_polls()
+    simulate(only: [], () => {
+      _ = register(ip(4))
+      statuses = tasks.map_index(3, i => ann().delete("/addresses/{ip(i + 1)}").status())
+      expect statuses == [204, 204, 204]
+    })
+
+    wait_for_first_polls()
+    expect listed_links() == ["y:q z:p one_sided by b"]
+    expect listed_nodes() == ["y unpolled at []", "z answering at [10.0.0.4]"]
+  })
+}
+
+test "whatever fails during a poll, no link is lost, and the map recovers" {
+  set_time_limit(5m)
+  with_server(() => {
+    wire_network()
+    for slot in 1..=3 { _ = register(ip(slot)) }
+    wait(9s)
+    _ = register(ip(4))
+    simulate(() => wait(2s))
+
+    expect listed_links().map(link => copy link[..7]) == ["x:p y:p", "y:q z:p"]
+    expect becomes_true(2m, () => listed_links() == wired_links and listed_nodes() == wired_nodes)
+  })
+}
