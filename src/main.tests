@@ -1,4 +1,5 @@
 // The whole service, against a plain model of the spec, and under races and faults.
+import random
 import tasks
 import server/scenarios { Peers, becomes_true, kill, start, wait }
 import ./helpers {
@@ -108,8 +109,7 @@ fn Change.slot(self) -> Int? {
   }
 }
 
-test "the map agrees with a plain model after each round of polls" (rounds: Rounds) {
-  set_time_limit(5m)
+fn compare_with_model(rounds: [Round]) {
   with_server(() => {
     var model = Model {}
     for round in rounds {
@@ -127,6 +127,39 @@ test "the map agrees with a plain model after each round of polls" (rounds: Roun
       expect listed_nodes() == Device.all.filter_map(device => model.node(device))
     }
   })
+}
+
+test "the map agrees with a plain model after each round of polls" (rounds: Rounds) {
+  set_time_limit(5m)
+  compare_with_model(rounds)
+}
+
+fn random_change(edit rng: random.Rng) -> Change {
+  slot = 1 + rng.below(4)
+  match rng.below(6) {
+    0 => :unregister(slot)
+    1 | 2 => :switch_off(slot)
+    else => {
+      var lines = List<Line>()
+      for _ in 0..rng.below(7) {
+        (port, remote_port) = (Port.all[rng.below(2)], Port.all[rng.below(2)])
+        lines.push(Line { port, remote: Device.all[rng.below(3)], remote_port })
+      }
+
+      :answer(slot, Device.all[rng.below(3)], lines)
+    }
+  }
+}
+
+// A scene is slow, so few generated histories are tried, and those are short.
+test "the map agrees with a plain model through a long history" {
+  set_time_limit(5m)
+  var rng = random.new(each(1, 2, 3)), rounds = List<Round>()
+  for _ in 0..40 {
+    rounds.push([random_change(edit rng), random_change(edit rng)])
+  }
+
+  compare_with_model(rounds)
 }
 
 // x has two addresses, and is cabled to y, which is cabled to z.
