@@ -5,3 +5,7 @@ limits src/main.stet
   may listen on ($HOST or 127.0.0.1):($PORT or 8080)
   may connect to $DATABASE_URL, $SIMULATOR_URL
   nobody may use db.unchecked
+
+limits src/simulator/main.stet
+  may listen on ($HOST or 127.0.0.1):($PORT or 8081)
+  may read $NETWORK
