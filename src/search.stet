@@ -11,6 +11,7 @@ import server/verbs { Verbs }
 import ./addresses { Address }
 import ./chassis
 import ./devices { Failure }
+import ./either_end
 import ./saved_map { Link, Node }
 import ./topology { Reporter, State }
 
@@ -24,31 +25,31 @@ type Paging = owned.Wanted<1000>
 
 data Search is http.Query { filter: Text = "" }
 
-// A search is about one end of a link, and finds the link if either end passes. So
-// `device = "x" and port = "1"` doesn't find a link that has x at one end and port 1 at the other.
 fn list_links(_: SignedIn<Text>, search: Search, paging: Paging) -> Page<Link> {
-  found: sql.Rows<Link> = "select distinct * from {search.of("ends").rows<Link>()}"
-  db.page<Link>(found, "a_device, a_port, b_device, b_port", paging.page())
+  filter = either_end.passes(search.parsed("links"))
+  db_query.build("links", filter, [], table_for).page<Link>(paging.page())
 }
 
 data NodeKey is Row { device: Text }
 
 // A node's list of addresses can't be a field of a search, so the search only picks the nodes.
 fn list_nodes(_: SignedIn<Text>, search: Search, paging: Paging) -> Page<Node> {
-  keys = search.of("nodes").rows<NodeKey>()
+  keys = db_query.build("nodes", search.parsed("nodes"), [], table_for).rows<NodeKey>()
   found = saved_map.nodes().where("device in (select found.device from {keys} found)")
   db.page<Node>(found, "device", paging.page())
 }
 
 fn list_addresses(_: SignedIn<Text>, search: Search, paging: Paging) -> Page<Address> {
-  search.of("addresses").page<Address>(paging.page())
+  db_query.build("addresses", search.parsed("addresses"), [], table_for).page<Address>(
+    paging.page()
+  )
 }
 
-fn Search.of(self, table: Str) -> db_query.Query {
-  filter = if @filter.is_blank() { filters.everything() } else { filters.parse(@filter) }
-  query = db_query.build(table, filter, [], table_for)  // This also limits the filter's depth.
+fn Search.parsed(self, table: Str) -> Filter {
+  if @filter.is_blank() { return filters.everything() }
+  filter = filters.parse(@filter)  // This also limits its depth.
   check_choices(table, filter)
-  query
+  filter
 }
 
 // ## Fields with a few choices
@@ -60,7 +61,7 @@ fn check_choices(table: Str, filter: Filter) {
       check_choices(table, part)
     }
     :exists(related, inner) =>
-      check_choices(if related.text == "node" { "nodes" } else { "addresses" }, inner)
+      check_choices(if related.text.ends_with("node") { "nodes" } else { "addresses" }, inner)
     :compare(:field(field), :equal, :value(value)) => check_choice(table, field, value)
     :compare(:value(value), :equal, :field(field)) => check_choice(table, field, value)
     :one_of(:field(field), values) => for value in values { check_choice(table, field, value) }
@@ -72,9 +73,9 @@ fn check_choice(table: Str, field: filters.Name, value: Value) {
   :text(given) = value else return
   if field.levels_up > 0 { return }  // It's a field of another table.
   match (table, field.text[..]) {
-    ("ends", "state") if State.from_name(given) is none =>
+    ("links", "state") if State.from_name(given) is none =>
       fail error.bad_request("state is confirmed or one_sided, and stale is a field of its own")
-    ("ends", "reported_by") if Reporter.from_name(given) is none =>
+    ("links", "reported_by") if Reporter.from_name(given) is none =>
       fail error.bad_request("reported_by is a, b or both")
     ("nodes", "status") if topology.Status.from_name(given) is none =>
       fail error.bad_request("a node's status is answering, silent or unpolled")
@@ -92,54 +93,41 @@ fn table_for(take name: Text) -> Table {
   from constants
 
   match name {
-    "ends" => ends_table()
+    "links" => links_table()
     "nodes" => nodes_table()
     "addresses" => addresses_table()
     else => panic("every relation leads to one of these tables")
   }
 }
 
-// A link as it looks from one of its ends. `reported` is whether this end reports it.
-data LinkEnd is Row {
-  link: Link,
-  device: Text,
-  port: Text,
-  peer: Text,
-  peer_port: Text,
-  reported: Bool,
-}
+data SearchedLink is Row { link: Link, a_reported: Bool, b_reported: Bool }
 
-fn ends_table() -> Table {
-  ends: sql.Rows<LinkEnd> = """
-    select *, a_device as device, a_port as port, b_device as peer, b_port as peer_port,
-      reported_by <> {Reporter.b} as reported
-    from {saved_map.links()}
-    union all
-    select *, b_device, b_port, a_device, a_port, reported_by <> {Reporter.a}
+fn links_table() -> Table {
+  links: sql.Rows<SearchedLink> = """
+    select *, reported_by <> {Reporter.b} as a_reported, reported_by <> {Reporter.a} as b_reported
     from {saved_map.links()}
     """
 
   db_query.table(
-    ends,
+    links,
     fields: [
-      spelled("device", as_chassis_id),
-      column("port", :text),
-      spelled("peer", as_chassis_id),
-      column("peer_port", :text),
-      column("reported", :bool),
       spelled("a_device", as_chassis_id),
       column("a_port", :text),
+      column("a_reported", :bool),
       spelled("b_device", as_chassis_id),
       column("b_port", :text),
+      column("b_reported", :bool),
       column("state", :text),
       column("reported_by", :text),
       column("stale", :bool),
     ],
     rule: filters.everything(),
-    key: ["device", "port", "peer", "peer_port"],
+    key: ["a_device", "a_port", "b_device", "b_port"],
     relations: [
-      relation("node", "device", "nodes", "device"),
-      relation("address", "device", "addresses", "device"),
+      relation("a_node", "a_device", "nodes", "device"),
+      relation("a_address", "a_device", "addresses", "device"),
+      relation("b_node", "b_device", "nodes", "device"),
+      relation("b_address", "b_device", "addresses", "device"),
     ],
   )
 }

@@ -36,6 +36,7 @@ test "links are found by a device or a port at either end" {
     expect listed_links(`device = "z" and peer = "x"`) == [x_z]
     expect listed_links(`device != "z" and peer != "z"`) == [mac_x, x_y]
     expect listed_links(`address.ip = "10.0.0.2"`) == [x_y]
+    expect listed_links(`address.any(ip = "10.0.0.1" and ^port = "2")`) == [x_z]
     expect listed_links(`device = "' or 1 = 1 --"`).is_empty()
   })
 }
@@ -83,7 +84,12 @@ test "a search's results come in pages" {
 
 test "a search that can't be read gets 400" {
   with_server(() => {
-    deep = "(".repeat(3000) + "stale" + ")".repeat(3000)
+    deep = each(
+      "(".repeat(3000) + "stale" + ")".repeat(3000),
+      "not ".repeat(3000) + "stale",
+      "node.".repeat(3000) + "status = 1",
+    )
+
     for filter in [
       "device =",
       `colour = "red"`,

@@ -1,0 +1,52 @@
+// An engineer searches for `device` or `port` without knowing which end of a link was saved as a
+// and which as b. So a search is about one end, and finds a link if either end passes all of it.
+// `device = "x" and port = "1"` then doesn't find a link with x at one end and port 1 at the other.
+import filters { Filter, Name, Operand }
+
+table Side | near: Str | far: Str {
+  a        | "a"       | "b"
+  b        | "b"       | "a"
+}
+
+// Returns a filter on a link's own columns. A table of ends would need no rewriting, but each page
+// of a search would have to read all of it.
+pub fn passes(search: Filter) -> Filter { :any_of(Side.all.map(side => side.filter(search, 0))) }
+
+// `depth` is how many relations the filter is inside.
+fn Side.filter(self, filter: Filter, depth: Int) -> Filter {
+  match filter {
+    :all_of(parts) => :all_of(parts.map(part => @filter(part, depth)))
+    :any_of(parts) => :any_of(parts.map(part => @filter(part, depth)))
+    :none_of(parts) => :none_of(parts.map(part => @filter(part, depth)))
+    :compare(left, how, right) => :compare(@operand(left, depth), how, @operand(right, depth))
+    :one_of(operand, values) => :one_of(@operand(operand, depth), values)
+    :is_null(operand) => :is_null(@operand(operand, depth))
+    :exists(relation, inner) => :exists(@renamed(relation, depth), @filter(inner, depth + 1))
+  }
+}
+
+fn Side.operand(self, operand: Operand, depth: Int) -> Operand {
+  match operand {
+    :field(name) => :field(@renamed(name, depth))
+    :value(_) => operand
+  }
+}
+
+fn Side.renamed(self, name: Name, depth: Int) -> Name {
+  if name.levels_up != depth { return name }  // It's a related row's, and not the link's.
+  text: Text = match name.text {
+    "device" | "port" | "reported" | "node" | "address" => "{@near}_{name.text}"
+    "peer" => "{@far}_device"
+    "peer_port" => "{@far}_port"
+    else => return name
+  }
+
+  Name { text, levels_up: name.levels_up }
+}
+
+test "each side's half names its own columns, and leaves a related row's alone" {
+  expect passes(filters.parse(`stale and node.any(device = ^peer)`)) == :any_of([
+    filters.parse(`stale and a_node.any(device = ^b_device)`),
+    filters.parse(`stale and b_node.any(device = ^a_device)`),
+  ])
+}
