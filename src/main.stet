@@ -22,11 +22,21 @@ fn poll_interval() -> Duration {
   interval
 }
 
-fn add_routes(edit router: http.Router<Text>, network: Devices, interval: Duration) {
+fn add_routes(
+  edit router: http.Router<Text>,
+  network: Devices,
+  interval: Duration,
+  background: db.Database,
+) {
+  from background
+
   router.ignore_idempotency_keys()  // Repeating a request never does anything twice.
   addresses.add_routes(edit router)
   search.add_routes(edit router)
-  router.background(() => addresses.poll_forever(network, interval))
+  router.background(() => {
+    with Db = background { addresses.poll_forever(network, interval) }
+  })
+
   router.health("/healthz", () => true)
 }
 
@@ -46,6 +56,10 @@ fn main() {
   var opened = db.open_from_settings(db.all_read_committed())
   opened.migrate<database.Migrations>()
 
+  // Polls get at most half of the connections, or those that wait for the map's lock in an outage
+  // would leave none for the engineers who are searching it.
+  background = opened.for_background()
+
   cores.each(config.core_count(port), _ => {
     with Db = opened, Http = client.new_pool() {
       http.serve(
@@ -54,7 +68,7 @@ fn main() {
         http_config,
         request => auth.by_token(request.bearer(), engineers),
         http.json_errors,
-        router => add_routes(edit router, network, interval),
+        router => add_routes(edit router, network, interval, background),
       )
     }
   })

@@ -73,11 +73,16 @@ def count(path, text=""):
 
 
 def wait_until(what, condition):
-    start = time.monotonic()
-    while not condition():
-        assert time.monotonic() - start < 300, f"gave up waiting until {what}"
+    start, slowest = time.monotonic(), 0
+    while True:
+        asked = time.monotonic()
+        if condition():
+            break
+        slowest = max(slowest, time.monotonic() - asked)
+        assert asked - start < 300, f"gave up waiting until {what}"
         time.sleep(0.5)
-    print(f"{time.monotonic() - start:6.1f} s until {what}", flush=True)
+    took = time.monotonic() - start
+    print(f"{took:6.1f} s until {what}, and the slowest look took {slowest:.2f} s", flush=True)
 
 
 def expect_count(path, text, expected):
