@@ -20,3 +20,23 @@
 4. A failed poll never takes a link off the map. It only marks it stale.
 5. Every registered address keeps being polled, whatever happens to the others or to the service.
 6. Nobody without a token sees or changes the map.
+
+## Other rules
+- A management address is an IPv4 or IPv6 address, and not a name. All its spellings are one
+  address, and `::ffff:10.0.0.1` is 10.0.0.1.
+- A chassis id that's a MAC address, written with colons, dashes or dots, is shown in lower case
+  with colons. Any other id, and every port's name, has to match exactly.
+- Both ends have to name the same two ports. If they differ, there are two one-sided links.
+- A port that sees itself is both ends of its link, so that link is confirmed.
+- A device that's only seen by its neighbors is an `unpolled` node, and goes with its last link.
+- An address that answers with a new chassis id leaves its old node, and its old links go.
+- An address that has never answered is in no node. It's only listed in /addresses.
+- A single failed poll is enough to make an address `failing`. A link isn't stale while each end
+  that reports it still does so on another address.
+- A poll fails if it takes over 5 seconds or its status isn't 200. So if the simulator is down,
+  every device is silent.
+- A reply is bad as a whole if it's over 4 MiB, lacks `neighbors` or has more than 4,096, or has an
+  id that's blank, over 255 bytes or holds a character below the space.
+- Each copy of the service makes up to 64 polls at once. Polls beyond that wait their turn.
+- A search that compares a state, a status or a failure with one that doesn't exist gets 400.
+- Each page of a list shows the map as it is when that page is asked for.

@@ -4,6 +4,9 @@ stet 55 sha384:26ddffcae810c9e652173bd82c143449b901fbec22662ef3d37be99e9c436ea6b
 limits src/main.stet
   may listen on ($HOST or 127.0.0.1):($PORT or 8080)
   may connect to $DATABASE_URL, $SIMULATOR_URL
+
+  // A report only changes together with the nodes and links that it bears on.
+  only src/saved_map may use src/reports.stet
   nobody may use db.unchecked
 
 limits src/simulator/main.stet
