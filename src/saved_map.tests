@@ -1,7 +1,7 @@
-import server/scenarios { Peers, set_peer, wait }
+import server/scenarios { FakeResponse, Peers, set_peer, wait }
 import ./helpers {
-  FakeSimulator, ann, listed_links, listed_nodes, register, wait_for_first_polls,
-  wait_for_next_polls, with_server,
+  FakeSimulator, Fault, ann, empty_table_of_size, listed_links, listed_nodes, register,
+  wait_for_first_polls, wait_for_next_polls, with_server,
 }
 
 with scenarios, Peers = FakeSimulator {}
@@ -40,6 +40,43 @@ test "failed polls leave the links, as stale, until the devices answer again" {
     set_peer("simulator", :ok)
     wait_for_next_polls()
     expect listed_links() == ["x:1 y:2 confirmed by both", "x:2 z:1 one_sided by a"]
+  })
+}
+
+test "however a poll fails, the device keeps its links" {
+  with_server(() => {
+    add_device("10.0.0.1", "x", ["1 y 2", "2 z 1"])
+    add_device("10.0.0.2", "y", ["2 x 1"])
+    wait_for_first_polls()
+
+    // Where a fault leaves a table to read, that table lacks the links.
+    fault = each(Fault.all)
+    Peers.break_down("10.0.0.1", fault)
+    for _ in 0..2 {
+      wait(16s)
+      expect ann().get("/addresses/10.0.0.1").text_at("failure") == fault.failure
+      expect listed_links() == ["x:1 y:2 confirmed by both, stale", "x:2 z:1 one_sided by a, stale"]
+      expect listed_nodes()
+        == ["x silent at [10.0.0.1]", "y answering at [10.0.0.2]", "z unpolled at []"]
+    }
+
+    Peers.answer("10.0.0.1", "x", ["1 y 2", "2 z 1"])
+    wait(16s)
+    expect listed_links() == ["x:1 y:2 confirmed by both", "x:2 z:1 one_sided by a"]
+  })
+}
+
+test "a reply may have 4 MiB and no more, and a poll may take up to 5 seconds" {
+  with_server(() => {
+    Peers.replies["10.0.0.1"] = FakeResponse { body: empty_table_of_size(4 << 20) }
+    Peers.replies["10.0.0.2"] = FakeResponse { body: empty_table_of_size((4 << 20) + 1) }
+    Peers.answer("10.0.0.3", "y", [], delay: 4900ms)
+    Peers.answer("10.0.0.4", "z", [], delay: 5100ms)
+    for n in 1..=4 { _ = register("10.0.0.{n}") }
+    wait(7s)
+    expect listed_nodes() == ["x answering at [10.0.0.1]", "y answering at [10.0.0.3]"]
+    expect ann().get("/addresses/10.0.0.2").text_at("failure") == "bad_reply"
+    expect ann().get("/addresses/10.0.0.4").text_at("failure") == "timed_out"
   })
 }
 
