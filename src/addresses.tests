@@ -1,5 +1,7 @@
 import tasks
-import server/scenarios { Peers, anonymous, becomes_true, checkpoint, kill, set_peer, start, wait }
+import server/scenarios {
+  Peers, anonymous, becomes_true, checkpoint, kill, move_clock, run_command, set_peer, start, wait,
+}
 import ./helpers {
   FakeSimulator, ann, register, wait_for_first_polls, wait_for_next_polls, with_server,
 }
@@ -51,6 +53,31 @@ test "an address is polled at once, and then on its schedule" {
   })
 }
 
+test "POLL_INTERVAL sets the wait between polls, which is otherwise a minute" {
+  with_server(() => {
+    (setting, interval) = each(("1s", 1s), ("24h", 24h), ("", 1m))
+    kill()
+    start(["POLL_INTERVAL={setting}"])
+    since = checkpoint()
+    _ = register("10.0.0.1")
+    expect becomes_true(1s, () => since.outgoing_calls("GET").size == 1)
+    move_clock(interval - 1s)
+    wait(700ms)
+    expect since.outgoing_calls("GET").size == 1
+    expect becomes_true(1s, () => since.outgoing_calls("GET").size == 2)
+  })
+}
+
+test "the service doesn't start with a POLL_INTERVAL outside its range" {
+  with_server(() => {
+    kill()
+    for setting in ["0", "999ms", "24h1s", "7d", "-1s", "60", "soon"] {
+      refused = run_command("POLL_INTERVAL={setting}")
+      expect refused.exit_code == 2 and refused.stderr.contains("POLL_INTERVAL")
+    }
+  })
+}
+
 test "an address that stops answering shows why and since when, until it answers again" {
   with_server(() => {
     Peers.answer("10.0.0.1", "x", [])
@@ -88,6 +115,50 @@ test "devices that hang don't hold up one that answers" {
     _ = register("10.0.0.1")
     wait_for_first_polls()
     expect shown("10.0.0.1", "status") == "answering"
+  })
+}
+
+fn register_hung(count: Int) -> List<Text> {
+  hung = List.filled_by(count, n => "10.1.{n / 256}.{n % 256}")
+  for ip in hung {
+    Peers.answer(ip, "slow", [], delay: 1m)
+    expect register(ip).status() == 201
+  }
+
+  hung
+}
+
+test "64 polls are made at once, and the rest wait their turn" {
+  with_server(() => {
+    since = checkpoint()
+    _ = register_hung(70)
+    wait(3s)
+    expect since.outgoing_calls("GET").size == 64
+    wait(4s)
+    expect since.outgoing_calls("GET").size == 70
+  })
+}
+
+// 64 at a time, a round of 300 takes 25 s, so some are always overdue and have to queue.
+test "every address keeps being polled when far more hang than are polled at once" {
+  set_time_limit(5m)
+  with_server(() => {
+    hung = register_hung(300)
+    answering = List.filled_by(20, n => "10.0.0.{n}")
+    for ip in answering {
+      Peers.answer(ip, "x", [])
+      _ = register(ip)
+    }
+
+    for _ in 0..2 {
+      since = checkpoint()
+      wait(1m)
+      expect (hung + answering).filter(ip => since.outgoing_calls("GET /devices/{ip}").is_empty())
+        == []
+    }
+
+    // Waiting for a turn doesn't count toward a poll's five seconds.
+    expect answering.all(ip => shown(ip, "status") == "answering")
   })
 }
 
