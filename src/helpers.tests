@@ -31,8 +31,8 @@ pub fn ann() -> TestClient {
   as_user("ann").with_header("authorization", "Bearer {token}")
 }
 
-pub fn register(ip: Str) -> Reply {
-  ann().post("/addresses", json.object().put("ip", ip).finish())
+pub fn register(ip: Str, by: TestClient = ann()) -> Reply {
+  by.post("/addresses", json.object().put("ip", ip).finish())
 }
 
 // Each is like "x:1 y:2 confirmed by both, stale".

@@ -1,7 +1,9 @@
 // The whole service, against a plain model of the spec, and under races and faults.
 import random
 import tasks
-import server/scenarios { Peers, becomes_true, kill, start, wait }
+import server/scenarios {
+  Peers, TestClient, becomes_true, checkpoint, kill, main_host, start, start_command, wait,
+}
 import ./helpers {
   FakeSimulator, ann, listed_links, listed_nodes, register, wait_for_first_polls,
   wait_for_next_polls, with_server,
@@ -218,5 +220,64 @@ test "whatever fails during a poll, no link is lost, and the map recovers" {
 
     expect listed_links().map(link => copy link[..7]) == ["x:p y:p", "y:q z:p"]
     expect becomes_true(2m, () => listed_links() == wired_links and listed_nodes() == wired_nodes)
+  })
+}
+
+// ## Two copies on one database
+
+fn start_other_copy() { main_host().start_service("PORT=9000") }
+
+fn other_copy() -> TestClient { ann().with_port(9000) }
+
+fn either_copy(n: Int) -> TestClient {
+  if n % 2 == 0 { ann() } else { other_copy() }
+}
+
+test "two copies that save answers at the same time make one map" {
+  with_server(() => {
+    start_other_copy()
+    wire_network()
+    since = checkpoint()
+    simulate(only: [], () => {
+      _ = tasks.map_index(4, i => register(ip(i + 1), either_copy(i)))
+      wait_for_first_polls()
+    })
+
+    expect becomes_true(2s, () => listed_links() == wired_links and listed_nodes() == wired_nodes)
+    for path in ["/links", "/nodes"] { expect other_copy().get(path).body == ann().get(path).body }
+    expect since.outgoing_calls("GET").size == 4  // No address was polled by both.
+  })
+}
+
+test "a link goes when two copies unregister its two ends at once" {
+  with_server(() => {
+    start_other_copy()
+    wire_network()
+    for slot in 3..=4 { _ = register(ip(slot)) }
+    wait_for_first_polls()
+    statuses = simulate(only: [], () => {
+      tasks.map_index(2, i => either_copy(i).delete("/addresses/{ip(3 + i)}").status())
+    })
+
+    expect statuses == [204, 204]
+    expect listed_links().is_empty() and listed_nodes().is_empty()
+  })
+}
+
+test "a copy takes over the poll of one that dies" {
+  with_server(() => {
+    kill()
+    dying = start_command("PORT=9000")
+    wait(1s)
+    Peers.answer(ip(1), "x", ["p y p"], delay: 3s)
+    since = checkpoint()
+    expect register(ip(1), other_copy()).status() == 201
+    wait_for_first_polls()
+
+    start([])
+    expect since.outgoing_calls("GET").size == 1 and listed_links().is_empty()
+    dying.signal(:kill)
+    expect becomes_true(30s, () => listed_links() == ["x:p y:p one_sided by a"])
+    expect since.outgoing_calls("GET").size == 2
   })
 }
