@@ -48,31 +48,36 @@ fn list_addresses(_: SignedIn<Text>, search: Search, paging: Paging) -> Page<Add
 fn Search.parsed(self, table: Str) -> Filter {
   if @filter.is_blank() { return filters.everything() }
   filter = filters.parse(@filter)  // This also limits its depth.
-  check_choices(table, filter)
+  check_choices([table], filter)
   filter
 }
 
 // ## Fields with a few choices
 
-// `state = "stale"` or `status = "down"` would find nothing, and look like good news.
-fn check_choices(table: Str, filter: Filter) {
+// `state = "stale"` or `status = "down"` would find nothing, and look like good news. `tables` has
+// the one that's searched, and then those of the relations that the filter is inside.
+fn check_choices(tables: [Text], filter: Filter) {
   match filter {
     :all_of(parts) | :any_of(parts) | :none_of(parts) => for part in parts {
-      check_choices(table, part)
+      check_choices(tables, part)
     }
-    :exists(related, inner) =>
-      check_choices(if related.text.ends_with("node") { "nodes" } else { "addresses" }, inner)
-    :compare(:field(field), :equal, :value(value)) => check_choice(table, field, value)
-    :compare(:value(value), :equal, :field(field)) => check_choice(table, field, value)
-    :one_of(:field(field), values) => for value in values { check_choice(table, field, value) }
+    :exists(related, inner) => {
+      table: Text = if related.text.ends_with("node") { "nodes" } else { "addresses" }
+      check_choices(tables + [table], inner)
+    }
+    :compare(:field(field), :equal, :value(value)) => check_choice(tables, field, value)
+    :compare(:value(value), :equal, :field(field)) => check_choice(tables, field, value)
+    :one_of(:field(field), values) => for value in values { check_choice(tables, field, value) }
     :compare(_, _, _) | :one_of(_, _) | :is_null(_) => {}
   }
 }
 
-fn check_choice(table: Str, field: filters.Name, value: Value) {
+fn check_choice(tables: [Text], field: filters.Name, value: Value) {
   :text(given) = value else return
-  if field.levels_up > 0 { return }  // It's a field of another table.
-  match (table, field.text[..]) {
+
+  // db_query refuses a name that steps out too far.
+  table = tables.get(tables.size - 1 - field.levels_up) else return
+  match (table[..], field.text[..]) {
     ("links", "state") if State.from_name(given) is none =>
       fail error.bad_request("state is confirmed or one_sided, and stale is a field of its own")
     ("links", "reported_by") if Reporter.from_name(given) is none =>

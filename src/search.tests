@@ -94,6 +94,7 @@ test "a search that can't be read gets 400" {
       "device =",
       `colour = "red"`,
       "port = 2",
+      `^state = "confirmed"`,
       "a; drop table link",
       "port = '\u{0}'",
       deep,
@@ -112,7 +113,12 @@ test "a state that doesn't exist is refused, and doesn't just find nothing" {
       ("/links", `stale or state != "stale"`),
       ("/links", `state in ("confirmed", "Confirmed")`),
       ("/links", `node.status = "failing"`),
+      ("/links", `node.any(^state = "stale")`),
+      ("/links", `node.any(address.any(^status = "failing"))`),
+      ("/links", `node.any(address.any(^^state in ("stale")))`),
+      ("/links", `reported_by = "neither"`),
       ("/nodes", `"down" = status`),
+      ("/nodes", `address.any(^status = "failing")`),
       ("/nodes", `address.status = "silent"`),
       ("/addresses", `failure = "timeout"`),
     ] {
@@ -120,6 +126,7 @@ test "a state that doesn't exist is refused, and doesn't just find nothing" {
     }
 
     expect listed_nodes(`status = "answering" and address.status = "failing"`).is_empty()
+    expect listed_nodes(`address.any(status = "failing" and ^status = "silent")`).is_empty()
   })
 }
 
