@@ -59,7 +59,10 @@ A list takes a `filter`, and returns up to 1,000 `items`, or `limit`. If there a
 ## Searches
 
 A filter compares fields by `=`, `!=`, `<`, `>`, `in (…)`, `contains`, `starts_with` or `like`, and
-joins those with `and`, `or` and `not`. Text goes in quotes.
+joins those with `and`, `or` and `not`. Text goes in quotes. `contains`, `starts_with` and `like`
+ignore the case of the letters A to Z, and the others compare byte by byte, so `device = "core"`
+doesn't find `Core`. In a `like`, `%` is any run of characters and `_` is any one. A whole MAC or IP
+address can be typed in any spelling, but a part of one has to be written as the lists show it.
 
 | List | Fields |
 |-|-|

@@ -48,6 +48,24 @@ test "a device and a port have to be at the same end" {
   })
 }
 
+test "contains, starts_with and like ignore the case of letters, and = doesn't" {
+  with_network(() => {
+    for operator in ["contains", "starts_with", "like"] {
+      expect listed_links("device {operator} 'Y'") == [x_y]
+    }
+
+    expect listed_links(`device = "Y"`).is_empty() and listed_links(`device in ("Y")`).is_empty()
+  })
+}
+
+test "only a whole MAC address is found in another spelling" {
+  with_network(() => {
+    expect listed_links(`device = "00-1A-2B-3C-4D-5E"`) == [mac_x]
+    expect listed_links(`device starts_with "00:1A:2B"`) == [mac_x]
+    expect listed_links(`device starts_with "001a.2b"`).is_empty()
+  })
+}
+
 test "links are found by their state, and by which end reports them" {
   with_network(() => {
     expect listed_links(`state = "confirmed"`) == [x_y, x_z]

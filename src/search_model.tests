@@ -1,0 +1,245 @@
+// Random searches, read in pages of random sizes, against a plain reading of what README.md says a
+// search means. Nothing here calls the service's code, or the library that it parses searches with.
+import json
+import random { Rng }
+import server/scenarios { Peers }
+import ./helpers {
+  FakeSimulator, ann, register, wait_for_first_polls, wait_for_next_polls, with_server,
+}
+
+with scenarios, Peers = FakeSimulator {}
+
+// ## What a search means
+
+type Search =
+  | compare(field: Text, Operator, Value)
+  | one_of(field: Text, List<Value>)
+  | is_set(field: Text)
+  | related(Listing, Search)
+  | negated(Search)
+  | both(Search, Search)
+  | either(Search, Search)
+
+table Operator | written: Str {
+  equal        | "="
+  unequal      | "!="
+  less         | "<"
+  greater      | ">"
+  contains     | "contains"
+  starts_with  | "starts_with"
+  like         | "like"
+}
+
+table Listing | relation: Str {
+  links       | ""
+  nodes       | "node"
+  addresses   | "address"
+}
+
+// A value as an engineer types it, and as the service shows it.
+data Value { typed: Text, shown: Text }
+
+fn Search.text(self) -> Text {
+  match self {
+    :compare(field, operator, value) => "{field} {operator.written} {json.quote(value.typed)}"
+    :one_of(field, values) => "{field} in ({values.map(it => json.quote(it.typed)).join(", ")})"
+    :is_set(field) => field
+    :related(listing, inner) => "{listing.relation}.any({inner.text()})"
+    :negated(inner) => "not ({inner.text()})"
+    :both(one, other) => "({one.text()}) and ({other.text()})"
+    :either(one, other) => "({one.text()}) or ({other.text()})"
+  }
+}
+
+// An item's fields, without those that are null.
+type Fields = Map<Text, Text>
+
+// The three lists with no filter. Each item is its JSON.
+data Lists { items: Map<Listing, List<Text>> }
+
+fn fields_of(item: Str) -> Fields {
+  document = json.parse(item)
+  var fields = Fields()
+  for name in ["ip", "device", "status", "failure"] {
+    if document.at(name).opt_text() is some(text) { fields[name] = text }
+  }
+
+  fields
+}
+
+fn fields_of_end(link: Str, near: Str, far: Str) -> Fields {
+  document = json.parse(link)
+  Map.of_pairs([
+    ("device", document.at("{near}_device").text()),
+    ("port", document.at("{near}_port").text()),
+    ("peer", document.at("{far}_device").text()),
+    ("peer_port", document.at("{far}_port").text()),
+    ("reported", "{document.at("reported_by").text() != far}"),
+    ("state", document.at("state").text()),
+    ("stale", "{document.at("stale").bool()}"),
+  ])
+}
+
+fn Lists.found_by(self, listing: Listing, search: Search) -> List<Text> {
+  @items[listing].filter(item => if listing is :links {
+    @passes(fields_of_end(item, "a", "b"), search) or @passes(fields_of_end(item, "b", "a"), search)
+  } else {
+    @passes(fields_of(item), search)
+  })
+}
+
+fn Lists.passes(self, fields: Fields, search: Search) -> Bool {
+  match search {
+    :compare(field, operator, value) => {
+      text = fields.get(field) else return operator is :unequal
+      operator.holds(text, value.shown)
+    }
+    :one_of(field, values) => values.any(value => fields.get(field) == value.shown)
+    :is_set(field) => fields[field] == "true"
+    :related(listing, inner) => @items[listing].any(item => {
+      other = fields_of(item)
+      other.get("device") == fields["device"] and @passes(other, inner)
+    })
+    :negated(inner) => not @passes(fields, inner)
+    :both(one, other) => @passes(fields, one) and @passes(fields, other)
+    :either(one, other) => @passes(fields, one) or @passes(fields, other)
+  }
+}
+
+fn Operator.holds(self, text: Str, value: Str) -> Bool {
+  match self {
+    :equal => text == value
+    :unequal => text != value
+    :less => text < value
+    :greater => text > value
+    :contains => text.lower_ascii().contains(value.lower_ascii())
+    :starts_with => text.lower_ascii().starts_with(value.lower_ascii())
+    :like => fits(text.lower_ascii().char_list(), value.lower_ascii().char_list())
+  }
+}
+
+fn fits(text: [Char], pattern: [Char]) -> Bool {
+  wanted = pattern.first() else return text.is_empty()
+  if wanted == '%' and fits(text, pattern[1..]) { return true }
+  first = text.first() else return false
+  if wanted == '%' { return fits(text[1..], pattern) }
+  (wanted == '_' or wanted == first) and fits(text[1..], pattern[1..])
+}
+
+// ## A network, and random searches of it
+
+const mac: Str = "00:1a:2b:3c:4d:5e"
+
+// Its names differ only in case, or have characters that mean something to SQL or in a URL.
+fn set_up_network() {
+  for ip in ["10.0.0.1", "2001:db8::1"] {
+    Peers.answer(ip, "Core", ["Gi1 core gi1", "Gi2 {mac} 1", "Gi10 a_b 1", "5% Core 5%"])
+  }
+
+  Peers.answer("10.0.0.2", "core", ["gi1 Core Gi1", "gi2 axb 1", "o'\\&+ Édge é"])
+  Peers.answer("10.0.0.3", mac, ["1 Core Gi2", "2 a_b 2", "3 core gi2"])
+  Peers.answer("10.0.0.10", "a_b", ["2 {mac} 2", "3 édge 1"])
+  Peers.garble("10.0.0.4")
+  for n in [1, 2, 3, 4, 5, 10] { _ = register("10.0.0.{n}") }
+  _ = register("2001:db8::1")
+  wait_for_first_polls()
+  for ip in ["10.0.0.1", "10.0.0.3"] { Peers.switch_off(ip) }
+  wait_for_next_polls()
+}
+
+fn as_shown(texts: [Text]) -> List<Value> { texts.map(text => Value { typed: text, shown: text }) }
+
+fn values_for(listing: Listing, field: Str) -> List<Value> {
+  match field {
+    "device" | "peer" => as_shown([
+      "Core",
+      "core",
+      "CORE",
+      "a_b",
+      "_",
+      "édge",
+      "É%",
+      "%e",
+      "00:1A",
+      "",
+      mac,
+    ]) + [Value { typed: "001A.2B3C.4D5E", shown: mac }]
+    "port" | "peer_port" =>
+      as_shown(["Gi1", "gi1", "GI", "gi_", "1", "2", "%", "5%", "\\", "o'\\&+"])
+    "ip" => as_shown(["10.0.0.1", "10.0.0.2", "10.0.0._", "DB8"]) + [
+      Value { typed: "2001:DB8:0::1", shown: "2001:db8::1" },
+      Value { typed: "::ffff:10.0.0.3", shown: "10.0.0.3" },
+    ]
+    "state" => as_shown(["confirmed", "one_sided"])
+    "failure" => as_shown(["unreachable", "timed_out", "bad_reply"])
+    "status" if listing is :nodes => as_shown(["answering", "silent", "unpolled"])
+    else => as_shown(["pending", "answering", "failing"])
+  }
+}
+
+fn pick<T: Copy>(edit rng: Rng, choices: [T]) -> T { copy choices[rng.below(choices.size)] }
+
+fn random_search(edit rng: Rng, listing: Listing, depth: Int) -> Search {
+  fields: List<Text> = match listing {
+    :links => ["device", "port", "peer", "peer_port", "state"]
+    :nodes => ["device", "status"]
+    :addresses => ["ip", "device", "status", "failure"]
+  }
+
+  field = pick(edit rng, fields)
+  values = values_for(listing, field)
+  match rng.below(if depth == 0 { 5 } else { 11 }) {
+    0 => :one_of(field, [pick(edit rng, values), pick(edit rng, values)])
+    1 if listing is :links => :is_set(pick<Text>(edit rng, ["reported", "stale"]))
+    5 if listing is :links => :related(:nodes, random_search(edit rng, :nodes, depth - 1))
+    6 if listing is not :addresses =>
+      :related(:addresses, random_search(edit rng, :addresses, depth - 1))
+    7 => :negated(random_search(edit rng, listing, depth - 1))
+    8 | 9 => :both(
+      random_search(edit rng, listing, depth - 1),
+      random_search(edit rng, listing, depth - 1),
+    )
+    10 => :either(
+      random_search(edit rng, listing, depth - 1),
+      random_search(edit rng, listing, depth - 1),
+    )
+    else => :compare(field, pick(edit rng, Operator.all), pick(edit rng, values))
+  }
+}
+
+// Follows `next` to the end. Each page but the last has to be full.
+fn read_pages(listing: Listing, filter: Str, limit: Int) -> List<Text> {
+  var items = List<Text>(), after = ""
+  loop {
+    reply = ann().get("/{listing}?limit={limit}&after={after}&filter={filter.percent_encode()}")
+    expect (filter, reply.status()) == (filter, 200)
+    size = reply.int_at("items.size")
+    for at in 0..size { items.push(reply.json_at("items.{at}")) }
+    expect size <= limit
+    after = json.parse(reply.body).at("next").opt_text() else return items
+    expect size == limit
+  }
+}
+
+test "a search finds just what a plain reading of it does, in pages of any size" {
+  set_time_limit(5m)
+  listing = each(Listing.all)
+  with_server(() => {
+    set_up_network()
+    lists = Lists { items: Map.of(Listing.all, it => (it, read_pages(it, "", 1000))) }
+    expect Listing.all.map(it => lists.items[it].size) == [9, 7, 7]
+    for limit in 1..=10 {
+      expect read_pages(listing, "", limit) == lists.items[listing]
+    }
+
+    var rng = random.new(1), telling = 0
+    for _ in 0..300 {
+      search = random_search(edit rng, listing, depth: 3)
+      (filter, expected) = (search.text(), lists.found_by(listing, search))
+      expect (filter, read_pages(listing, filter, 1 + rng.below(8))) == (filter, expected)
+      if 0 < expected.size < lists.items[listing].size { telling += 1 }
+    }
+
+    expect telling > 100  // Enough of them found some items and left out others.
+  })
+}
