@@ -111,8 +111,11 @@ pub fn FakeSimulator.break_down(edit self, ip: Str, fault: Fault) {
     :off => return @switch_off(ip)
     :hangs_up => FakeResponse { status: 0 }
     :error_status => FakeResponse { status: 500, body }
-    :redirect =>
-      FakeResponse { status: 307, headers: [("location", "/devices/10.0.0.2/neighbors")], body }
+    :redirect => FakeResponse {
+      status: 307,
+      headers: [("location", "/devices/10.0.0.2/neighbors")],
+      body,
+    }
     :late => FakeResponse { body, delay_ms: 6000 }
     :garbled => return @garble(ip)
     :no_table => FakeResponse { body: `{"chassis_id":"x"}` }

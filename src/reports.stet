@@ -32,14 +32,12 @@ pub fn about(edit tx: Tx, devices: [Text]) -> List<Report> {
     where remote_device = any({devices})
     """)
 
+  // Asked for by device, Postgres reads every line until it has statistics of the tables.
+  own_addresses = heads.filter(head => devices.has(head.device)).map(head => copy head.address)
   lines = tx.all<Line>("""
     select min(address) as address, port, remote_device, remote_port
-    from (
-      select * from {Head.rows()} join {Line.rows()} using (address) where device = any({devices})
-      union all
-      select * from {Head.rows()} join {Line.rows()} using (address)
-      where remote_device = any({devices})
-    ) line
+    from {Line.rows()} join {Head.rows()} using (address)
+    where address = any({own_addresses}) or remote_device = any({devices})
     group by device, is_stale, port, remote_device, remote_port
     """)
 
