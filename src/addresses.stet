@@ -92,6 +92,14 @@ pub fn poll_forever(network: Devices, interval: Duration) {
 fn begin_poll(edit _tx: Tx, due: Due, _was_cut_short: Bool) -> Text? { copy due.ip }
 
 fn save_poll(edit tx: Tx, found: Due?, outcome: Outcome, interval: Duration) {
+  // Every poll of a registered address reaches the map, as that address's and with its outcome.
+  claim before saved_map.record_poll(_, address, recorded) {
+    found is some(polled) and address == polled.ip and recorded == outcome
+  }
+
+  claim if succeeds and found is not none { saved_map.record_poll returned _ }
+  claim saved_map.forget_address never called
+
   due = found else return  // It was unregistered during the poll.
   var changes: sql.Assign<Addresses, sql.Everyone> = match outcome {
     :answered(report) => """

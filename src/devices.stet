@@ -36,6 +36,13 @@ data Reply is Json { chassis_id: Id, neighbors: Lines }
 
 // This only fails if the poll couldn't be made, which says nothing about the device.
 pub fn Devices.poll(self, address: Str) -> Outcome {
+  // Nothing but a whole reply with the status 200 counts as an answer, and it's this address's.
+  claim if succeeds and result is :answered(report) {
+    report.address == address
+      and not report.is_stale
+      and any web.Client.send returned sent { sent is :response(reply) and reply.status == 200 }
+  }
+
   request = web.Request { max_body: max_reply_bytes }
   match @simulator.send("/devices/{address}/neighbors", request) {
     :response(response) if response.status == 200 => read_reply(address, response.body)

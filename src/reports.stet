@@ -78,6 +78,11 @@ pub fn save(edit tx: Tx, report: Report) {
   )
 }
 
+// For a report whose device and neighbors haven't changed. Its lines are left alone.
+pub fn set_stale(edit tx: Tx, address: Str, is_stale: Bool) {
+  tx.must_change("update {Head.rows()} set is_stale = {is_stale} where address = {address}")
+}
+
 // Its lines go with it.
 pub fn remove(edit tx: Tx, address: Str) {
   tx.execute("delete from {Head.rows()} where address = {address}")

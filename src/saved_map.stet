@@ -28,6 +28,29 @@ pub fn links() -> sql.Rows<Link> { Link.rows().read_only() }
 
 // The caller has locked the address's row, so nothing else can change its report.
 pub fn record_poll(edit tx: Tx, address: Str, outcome: Outcome) {
+  // A failed poll neither replaces nor removes a report, whatever the failure was. It only marks
+  // this address's as stale, and it does unless that's missing or stale already.
+  claim if outcome is :failed(_) { reports.save never called and reports.remove never called }
+  claim before reports.set_stale(_, marked, is_stale) {
+    marked == address
+      and is_stale == if outcome is :answered(answer) { answer.is_stale } else { true }
+  }
+
+  claim if succeeds and outcome is :failed(_) {
+    reports.set_stale returned _
+      or (last reports.of_address(_, address) returned found and (found?.is_stale else true))
+  }
+
+  // Only the answer is saved as a report, and it is unless its table is there already.
+  claim before reports.save(_, saved) { outcome is :answered(answer) and saved == answer }
+  claim if succeeds and outcome is :answered(answer) {
+    reports.save returned _
+      or (last reports.of_address(_, address) returned some(was)
+        and was.device == answer.device
+        and was.neighbors == answer.neighbors
+        and (was.is_stale == answer.is_stale or reports.set_stale returned _))
+  }
+
   earlier = reports.of_address(edit tx, address)
   report = match outcome {
     :answered(answer) => copy answer
@@ -40,7 +63,12 @@ pub fn record_poll(edit tx: Tx, address: Str, outcome: Outcome) {
   if earlier is some(was) { affected.push_unique(was.device) }
 
   lock_map(edit tx)
-  reports.save(edit tx, report)
+  if earlier is some(was) and was.device == report.device and was.neighbors == report.neighbors {
+    reports.set_stale(edit tx, address, report.is_stale)
+  } else {
+    reports.save(edit tx, report)
+  }
+
   merge_again(edit tx, affected)
 }
 
