@@ -1,6 +1,7 @@
 // The tables. Text that's compared or sorted is `collate "C"`, so that the database orders it by
 // its bytes, as the program does.
 import server/db
+import server/db_rules
 import server/jobs_sql
 
 pub type Migrations {}
@@ -72,5 +73,67 @@ pub Migrations is db.Schema {
         create index link_by_b_device on link (b_device)
         """,
     ),
+    db_rules.on_insert("links_follow_added_report", "report", links_match_at_new_device),
+    db_rules.on_update("links_follow_changed_report", "report", links_match_at_new_device),
+    db_rules.on_delete("links_follow_removed_report", "report", links_match_at_old_device),
+
+    // The rule for a changed report only looks at one device.
+    db_rules.on_update("report_keeps_its_device", "report", "new.device = old.device"),
   ]
 }
+
+// The links at a report's device are just those that the reports give. This merges them in SQL,
+// apart from topology.stet, and expects each link twice: once as merged and once as saved. It
+// checks a whole device at once because a rule on each link made polls take twice as long to save.
+const links_match_at_new_device: Literal = """
+  not exists (
+    select 1 from (
+      select least(seen.near, seen.far) as a, greatest(seen.near, seen.far) as b,
+        case
+          when not bool_or(seen.near >= seen.far) then 'a'
+          when not bool_or(seen.near <= seen.far) then 'b'
+          else 'both'
+        end as reported_by,
+        bool_or(seen.is_stale) as stale
+      from (
+        select array[head.device, line.port] as near,
+          array[line.remote_device, line.remote_port] as far, bool_and(head.is_stale) as is_stale
+        from neighbor line join report head on head.address = line.address
+        where line.remote_device = new.device
+          or line.address = any(array(select own.address from report own where own.device = new.device))
+        group by 1, 2) seen
+      group by 1, 2
+      union all
+      select array[link.a_device, link.a_port], array[link.b_device, link.b_port],
+        link.reported_by, link.stale
+      from link where link.a_device = new.device or link.b_device = new.device) either
+    group by either.a, either.b, either.reported_by, either.stale
+    having count(*) <> 2)
+  """
+
+// The same for a report that's been removed. A rule has to be one literal.
+const links_match_at_old_device: Literal = """
+  not exists (
+    select 1 from (
+      select least(seen.near, seen.far) as a, greatest(seen.near, seen.far) as b,
+        case
+          when not bool_or(seen.near >= seen.far) then 'a'
+          when not bool_or(seen.near <= seen.far) then 'b'
+          else 'both'
+        end as reported_by,
+        bool_or(seen.is_stale) as stale
+      from (
+        select array[head.device, line.port] as near,
+          array[line.remote_device, line.remote_port] as far, bool_and(head.is_stale) as is_stale
+        from neighbor line join report head on head.address = line.address
+        where line.remote_device = old.device
+          or line.address = any(array(select own.address from report own where own.device = old.device))
+        group by 1, 2) seen
+      group by 1, 2
+      union all
+      select array[link.a_device, link.a_port], array[link.b_device, link.b_port],
+        link.reported_by, link.stale
+      from link where link.a_device = old.device or link.b_device = old.device) either
+    group by either.a, either.b, either.reported_by, either.stale
+    having count(*) <> 2)
+  """

@@ -1,0 +1,102 @@
+// No route or job should be able to break the database's rules, so these send it plain statements.
+import sql
+import server/db
+import server/scenarios { Peers }
+import server/test_db
+import ./helpers {
+  FakeSimulator, listed_links, listed_nodes, register, wait_for_first_polls, wait_for_next_polls,
+  with_server,
+}
+
+with scenarios, Peers = FakeSimulator {}
+
+// x has two addresses, y has stopped answering, z is only seen, and 10.0.0.4 has never answered.
+fn with_network(scene: fn()) {
+  with_server(() => {
+    for ip in ["10.0.0.1", "10.0.0.2"] { Peers.answer(ip, "x", ["1 y 2", "2 z 1"]) }
+    Peers.answer("10.0.0.3", "y", ["2 x 1"])
+    for n in 1..=4 { _ = register("10.0.0.{n}") }
+    wait_for_first_polls()
+    Peers.switch_off("10.0.0.3")
+    wait_for_next_polls()
+    scene()
+
+    expect listed_links() == ["x:1 y:2 confirmed by both, stale", "x:2 z:1 one_sided by a"]
+    expect listed_nodes()
+      == ["x answering at [10.0.0.1 10.0.0.2]", "y silent at [10.0.0.3]", "z unpolled at []"]
+  })
+}
+
+// Sends the statements in one transaction.
+fn outcome_of(statements: [Sql]) -> Text {
+  with db.Pool = db.new_pool(), db.Db = test_db.of_scene() {
+    db.transaction(
+      tx => for statement in statements { tx.execute(db.unchecked(statement)) }
+    ) catch e {
+      return "{e.detail()}"
+    }
+  }
+
+  "committed"
+}
+
+fn expect_refused(rule: Str, statements: [Sql]) {
+  outcome = outcome_of(statements)
+  expect (outcome, outcome.contains(rule)) == (outcome, true)
+}
+
+const touch_x: Sql = "update report set is_stale = is_stale where address = '10.0.0.1'"
+const touch_y: Sql = "update report set is_stale = is_stale where address = '10.0.0.3'"
+
+test "a report can't be changed unless its device's links then match the reports" {
+  with_network(() => {
+    expect outcome_of([touch_x, touch_y]) == "committed"
+
+    mistakes: [Sql] = [
+      "delete from link where b_device = 'y'",
+      "insert into link values ('x', '9', 'y', '9', 'one_sided', 'a', false)",
+      "update link set state = 'one_sided', reported_by = 'a' where b_device = 'y'",
+      "update link set stale = false where b_device = 'y'",
+      "delete from neighbor where remote_device = 'y'",
+    ]
+
+    for mistake in mistakes {
+      for touch in [touch_x, touch_y] {
+        expect_refused("links_follow_changed_report", [touch, mistake])
+      }
+    }
+
+    one_sided_mistakes: [Sql] = [
+      "update link set state = 'confirmed', reported_by = 'both' where b_device = 'z'",
+      "update link set reported_by = 'b' where b_device = 'z'",
+      "update link set stale = true where b_device = 'z'",
+    ]
+
+    for mistake in one_sided_mistakes {
+      expect_refused("links_follow_changed_report", [touch_x, mistake])
+    }
+  })
+}
+
+test "a report can't be added, removed or moved without its links being merged again" {
+  with_network(() => {
+    expect_refused("links_follow_added_report", [
+      "insert into report values ('10.0.0.4', 'z', true)",
+      "insert into neighbor values ('10.0.0.4', '1', 'x', '2')",
+    ])
+
+    expect_refused("links_follow_removed_report", ["delete from report where device = 'y'"])
+    expect_refused("report_keeps_its_device", [
+      "delete from neighbor where address = '10.0.0.2'",
+      "update report set device = 'z' where address = '10.0.0.2'",
+    ])
+  })
+}
+
+test "a link's state agrees with who reports it, and its ends are nodes and in order" {
+  with_network(() => {
+    expect_refused("confirmed_by_both", ["update link set state = 'confirmed'"])
+    expect_refused("link_b_device_fkey", ["delete from node where device = 'z'"])
+    expect_refused("lesser_end_first", ["update link set a_device = b_device, b_device = a_device"])
+  })
+}
