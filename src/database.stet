@@ -79,6 +79,48 @@ pub Migrations is db.Schema {
 
     // The rule for a changed report only looks at one device.
     db_rules.on_update("report_keeps_its_device", "report", "new.device = old.device"),
+
+    // An address has one report, so with these two it's in just one node, and once.
+    db.step(
+      "report_has_node",
+      """
+        alter table report add constraint report_has_node
+          foreign key (device) references node deferrable initially deferred
+        """,
+    ),
+    db_rules.always(
+      "node_matches_reports",
+      "node",
+      """
+        (select node.addresses = coalesce(array_agg(report.address order by report.address), '\{}')
+            and node.status = case bool_and(report.is_stale)
+              when false then 'answering' when true then 'silent' else 'unpolled' end
+          from report where report.device = node.device)
+        """,
+    ),
+
+    // With these two, a failed poll has to leave its address's report whole, and stale.
+    db_rules.always(
+      "report_matches_last_poll",
+      "address",
+      """
+        coalesce(
+          (select report.device is not distinct from address.device
+              and report.is_stale = (address.status = 'failing')
+            from report where report.address = address.ip),
+          address.device is null)
+        """,
+    ),
+    db_rules.on_delete(
+      "failed_poll_keeps_lines",
+      "neighbor",
+      """
+        not exists (select 1 from address where address.ip = old.address and address.status = 'failing')
+        or exists (select 1 from neighbor
+          where neighbor.address = old.address and neighbor.port = old.port
+            and neighbor.remote_device = old.remote_device and neighbor.remote_port = old.remote_port)
+        """,
+    ),
   ]
 }
 

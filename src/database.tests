@@ -93,6 +93,57 @@ test "a report can't be added, removed or moved without its links being merged a
   })
 }
 
+test "an address that has answered is in its device's node, once, and in no other" {
+  with_network(() => {
+    mistakes: [Sql] = [
+      "update node set addresses = array['10.0.0.3', '10.0.0.3'] where device = 'y'",
+      "update node set addresses = array['10.0.0.1', '10.0.0.3'] where device = 'y'",
+      "update node set addresses = array['10.0.0.1'] where device = 'x'",
+      "update node set addresses = array['10.0.0.4'] where device = 'z'",
+      "insert into node values ('w', 'answering', array['10.0.0.1'])",
+      "update node set status = 'answering' where device = 'y'",
+      "update node set status = 'silent' where device = 'x'",
+      "update node set status = 'silent' where device = 'z'",
+    ]
+
+    for mistake in mistakes { expect_refused("node_matches_reports", [mistake]) }
+    expect_refused("report_has_node", ["delete from link", "delete from node where device = 'y'"])
+  })
+}
+
+test "an address can't be failing with a current report, or lose its report" {
+  with_network(() => {
+    mistakes: [Sql] = [
+      "update address set status = 'failing', failure = 'timed_out' where ip = '10.0.0.1'",
+      "update address set status = 'answering', failure = null where ip = '10.0.0.3'",
+      "update address set device = 'y' where ip = '10.0.0.1'",
+      "update address set device = null where ip = '10.0.0.1'",
+      "update address set device = 'z' where ip = '10.0.0.4'",
+    ]
+
+    for mistake in mistakes { expect_refused("report_matches_last_poll", [mistake]) }
+  })
+}
+
+test "a failing address can't lose a line, even if the map is merged again to match" {
+  with_network(() => {
+    expect_refused("failed_poll_keeps_lines", [
+      "delete from neighbor where address = '10.0.0.3'",
+      "update link set state = 'one_sided', reported_by = 'a', stale = false where b_device = 'y'",
+      touch_y,
+    ])
+
+    // The last release saves a failed poll in this way, and still serves during a deploy.
+    rewritten = outcome_of([
+      "delete from report where address = '10.0.0.3'",
+      "insert into report values ('10.0.0.3', 'y', true)",
+      "insert into neighbor values ('10.0.0.3', '2', 'x', '1')",
+    ])
+
+    expect rewritten == "committed"
+  })
+}
+
 test "a link's state agrees with who reports it, and its ends are nodes and in order" {
   with_network(() => {
     expect_refused("confirmed_by_both", ["update link set state = 'confirmed'"])
