@@ -24,6 +24,7 @@ pub fn of_address(edit tx: Tx, address: Str) -> Report? {
 // Returns as much of the reports as bears on these devices: their own, and the lines of others that
 // name them. A router may give the same table on hundreds of addresses, so a line that's repeated
 // is left in just one of its current reports and one of its stale ones, which merges the same.
+// `partial_merge.is_part_about` says what's relied on.
 pub fn about(edit tx: Tx, devices: [Text]) -> List<Report> {
   heads = tx.all<Head>("""
     select * from {Head.rows()} where device = any({devices})

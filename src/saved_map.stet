@@ -5,6 +5,7 @@ import sql { Row }
 import server/db { Tx }
 import server/tables
 import ./devices { Outcome }
+import ./partial_merge
 import ./reports
 import ./topology { Report, Reporter, State, Status }
 
@@ -86,7 +87,8 @@ fn lock_map(edit tx: Tx) {
   _ = tx.one<Text>("select pg_advisory_xact_lock(hashtext(current_schema() || '.map'))::text")
 }
 
-// Rewrites these devices' nodes, and every link that ends at one of them.
+// Rewrites these devices' nodes, and every link that ends at one of them. partial_merge.stet proves
+// that these steps give what a merge of all the reports would, so change the two together.
 fn merge_again(edit tx: Tx, affected: [Text]) {
   relevant = reports.about(edit tx, affected)
   merged_nodes = topology.merge_nodes(relevant)
