@@ -11,7 +11,17 @@ import server/http
 import ./addresses
 import ./database
 import ./devices { Devices }
+import ./reports
+import ./saved_map
 import ./search
+
+// Only saving a poll and unregistering an address change the map, and each has its own claims.
+claim never uses saved_map.record_poll except [addresses.save_poll]
+claim never uses saved_map.forget_address except [addresses.remove_address]
+claim never uses reports.save except [saved_map.record_poll]
+claim never uses reports.set_stale except [saved_map.record_poll]
+claim never uses reports.remove except [saved_map.record_poll, saved_map.forget_address]
+claim never uses saved_map.merge_again except [saved_map.record_poll, saved_map.forget_address]
 
 fn poll_interval() -> Duration {
   interval = settings.duration("POLL_INTERVAL") else 1m

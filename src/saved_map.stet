@@ -52,6 +52,25 @@ pub fn record_poll(edit tx: Tx, address: Str, outcome: Outcome) {
         and (was.is_stale == answer.is_stale or reports.set_stale returned _))
   }
 
+  // A change is made under the lock, and then both its old and its new device are merged again.
+  claim before reports.save(_, _) { lock_map returned _ }
+  claim before reports.set_stale(_, _, _) { lock_map returned _ }
+  claim before merge_again(_, devices) {
+    lock_map returned _
+      and (every reports.of_address returned found {
+        if found is some(was) { devices.has(was.device) }
+      })
+      and (if outcome is :answered(answer) { devices.has(answer.device) })
+  }
+
+  claim if succeeds {
+    after reports.save returned _ { merge_again returned _ }
+  }
+
+  claim if succeeds {
+    after reports.set_stale returned _ { merge_again returned _ }
+  }
+
   earlier = reports.of_address(edit tx, address)
   report = match outcome {
     :answered(answer) => copy answer
@@ -75,6 +94,17 @@ pub fn record_poll(edit tx: Tx, address: Str, outcome: Outcome) {
 
 // The caller has locked the address's row here too.
 pub fn forget_address(edit tx: Tx, address: Str) {
+  claim before reports.remove(_, removed) { lock_map returned _ and removed == address }
+  claim before merge_again(_, devices) {
+    lock_map returned _ and every reports.of_address returned found {
+      if found is some(was) { devices.has(was.device) }
+    }
+  }
+
+  claim if succeeds {
+    after reports.remove returned _ { merge_again returned _ }
+  }
+
   report = reports.of_address(edit tx, address) else return
   lock_map(edit tx)
   reports.remove(edit tx, address)
