@@ -9,7 +9,7 @@ import server/test_db
 import ./database
 import ./main
 
-const token: Str = "anns-token-for-the-tests"
+pub const token: Str = "anns-token-for-the-tests"
 
 // Each address is polled every ten seconds.
 pub fn with_server(scene: fn()) {

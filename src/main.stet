@@ -15,6 +15,11 @@ import ./reports
 import ./saved_map
 import ./search
 
+// Every route but the health check needs a token.
+claim before http.Router.adds(_, route, _) {
+  route.entry is :credential or route.text == "GET /healthz"
+}
+
 // Only saving a poll and unregistering an address change the map, and each has its own claims.
 claim never uses saved_map.record_poll except [addresses.save_poll]
 claim never uses saved_map.forget_address except [addresses.remove_address]
