@@ -73,12 +73,53 @@ pub Migrations is db.Schema {
         create index link_by_b_device on link (b_device)
         """,
     ),
-    db_rules.on_insert("links_follow_added_report", "report", links_match_at_new_device),
-    db_rules.on_update("links_follow_changed_report", "report", links_match_at_new_device),
-    db_rules.on_delete("links_follow_removed_report", "report", links_match_at_old_device),
 
-    // The rule for a changed report only looks at one device.
-    db_rules.on_update("report_keeps_its_device", "report", "new.device = old.device"),
+    // When a report changes, the links at its device have to be just those that the reports give.
+    // This merges them in SQL, apart from topology.stet, and expects each link twice: as merged and
+    // as saved. It isn't one of db_rules, which does work for each link that's written. It takes
+    // the map's lock, so that it also catches a race with a writer that didn't.
+    db.step(
+      "links_match_reports",
+      """
+        create function check_links() returns trigger language plpgsql
+        set search_path from current set enable_seqscan = off set jit = off as $$
+        declare
+          devices constant text[] := array_remove(array[old.device, new.device], null);
+          own text[];
+        begin
+          perform pg_advisory_xact_lock(hashtext(current_schema() || '.map'));
+          own := array(select address from report where device = any(devices));
+          if exists (
+            with sighting as (
+              select array[device, port] as near, array[remote_device, remote_port] as far,
+                bool_and(is_stale) as is_stale
+              from neighbor join report using (address)
+              where address = any(own) or remote_device = any(devices)
+              group by near, far
+            ), merged as (
+              select least(near, far) as a, greatest(near, far) as b,
+                case
+                  when not bool_or(near >= far) then 'a'
+                  when not bool_or(near <= far) then 'b'
+                  else 'both'
+                end as reported_by,
+                bool_or(is_stale) as stale
+              from sighting group by a, b
+            ), saved as (
+              select array[a_device, a_port], array[b_device, b_port], reported_by, stale
+              from link where a_device = any(devices) or b_device = any(devices)
+            )
+            select from (table merged union all table saved) either
+            group by a, b, reported_by, stale having count(*) <> 2
+          ) then
+            raise check_violation using constraint = 'links_match_reports';
+          end if;
+          return null;
+        end $$;
+        create constraint trigger links_match_reports after insert or update or delete on report
+          deferrable initially deferred for each row execute function check_links()
+        """,
+    ),
 
     // An address has one report, so with these two it's in just one node, and once.
     db.step(
@@ -123,59 +164,3 @@ pub Migrations is db.Schema {
     ),
   ]
 }
-
-// The links at a report's device are just those that the reports give. This merges them in SQL,
-// apart from topology.stet, and expects each link twice: once as merged and once as saved. It
-// checks a whole device at once because a rule on each link made polls take twice as long to save.
-const links_match_at_new_device: Literal = """
-  not exists (
-    select 1 from (
-      select least(seen.near, seen.far) as a, greatest(seen.near, seen.far) as b,
-        case
-          when not bool_or(seen.near >= seen.far) then 'a'
-          when not bool_or(seen.near <= seen.far) then 'b'
-          else 'both'
-        end as reported_by,
-        bool_or(seen.is_stale) as stale
-      from (
-        select array[head.device, line.port] as near,
-          array[line.remote_device, line.remote_port] as far, bool_and(head.is_stale) as is_stale
-        from neighbor line join report head on head.address = line.address
-        where line.remote_device = new.device
-          or line.address = any(array(select own.address from report own where own.device = new.device))
-        group by 1, 2) seen
-      group by 1, 2
-      union all
-      select array[link.a_device, link.a_port], array[link.b_device, link.b_port],
-        link.reported_by, link.stale
-      from link where link.a_device = new.device or link.b_device = new.device) either
-    group by either.a, either.b, either.reported_by, either.stale
-    having count(*) <> 2)
-  """
-
-// The same for a report that's been removed. A rule has to be one literal.
-const links_match_at_old_device: Literal = """
-  not exists (
-    select 1 from (
-      select least(seen.near, seen.far) as a, greatest(seen.near, seen.far) as b,
-        case
-          when not bool_or(seen.near >= seen.far) then 'a'
-          when not bool_or(seen.near <= seen.far) then 'b'
-          else 'both'
-        end as reported_by,
-        bool_or(seen.is_stale) as stale
-      from (
-        select array[head.device, line.port] as near,
-          array[line.remote_device, line.remote_port] as far, bool_and(head.is_stale) as is_stale
-        from neighbor line join report head on head.address = line.address
-        where line.remote_device = old.device
-          or line.address = any(array(select own.address from report own where own.device = old.device))
-        group by 1, 2) seen
-      group by 1, 2
-      union all
-      select array[link.a_device, link.a_port], array[link.b_device, link.b_port],
-        link.reported_by, link.stale
-      from link where link.a_device = old.device or link.b_device = old.device) either
-    group by either.a, either.b, either.reported_by, either.stale
-    having count(*) <> 2)
-  """

@@ -61,9 +61,7 @@ test "a report can't be changed unless its device's links then match the reports
     ]
 
     for mistake in mistakes {
-      for touch in [touch_x, touch_y] {
-        expect_refused("links_follow_changed_report", [touch, mistake])
-      }
+      for touch in [touch_x, touch_y] { expect_refused("links_match_reports", [touch, mistake]) }
     }
 
     one_sided_mistakes: [Sql] = [
@@ -72,22 +70,19 @@ test "a report can't be changed unless its device's links then match the reports
       "update link set stale = true where b_device = 'z'",
     ]
 
-    for mistake in one_sided_mistakes {
-      expect_refused("links_follow_changed_report", [touch_x, mistake])
-    }
+    for mistake in one_sided_mistakes { expect_refused("links_match_reports", [touch_x, mistake]) }
   })
 }
 
 test "a report can't be added, removed or moved without its links being merged again" {
   with_network(() => {
-    expect_refused("links_follow_added_report", [
+    expect_refused("links_match_reports", [
       "insert into report values ('10.0.0.4', 'z', true)",
       "insert into neighbor values ('10.0.0.4', '1', 'x', '2')",
     ])
 
-    expect_refused("links_follow_removed_report", ["delete from report where device = 'y'"])
-    expect_refused("report_keeps_its_device", [
-      "delete from neighbor where address = '10.0.0.2'",
+    expect_refused("links_match_reports", ["delete from report where device = 'y'"])
+    expect_refused("links_match_reports", [
       "update report set device = 'z' where address = '10.0.0.2'",
     ])
   })
