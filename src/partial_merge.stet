@@ -125,27 +125,14 @@ pub proof fn nodes_equal_whole_merge(
     and not (any cable, _ in merge_links(later) { is_an_end(cable, device) })
   claim merge_nodes(later).get(device) == if goes { none } else { written }
 
-  part_sees_the_same(part, later, devices)
-  others_see_the_same(earlier, later, devices)
   has_node_and_link(earlier, device)
-  has_node_and_link(later, device)
-  has_node_and_link(part, device)
   if devices.has(device) {
-    prove is_seen(part, device) == is_seen(later, device)
+    // The part has all of this device's addresses.
     prove answers_alike(part, later, device)
-    same_node(part, later, device)
-    prove not goes
   } else {
+    // Its own reports haven't changed, so at most it's seen for the first time, or no longer.
     prove answers_alike(earlier, later, device)
-    same_node(earlier, later, device)
-    if not has_answered(later, device) {
-      prove not has_answered(part, device)
-      same_node(part, later, device)
-      prove if is_seen(part, device) { is_seen(later, device) }
-      prove if is_seen(later, device) { is_seen(earlier, device) or is_seen(part, device) }
-      links_equal_whole_merge(earlier, later, part, devices)
-      prove goes == (is_seen(earlier, device) and not is_seen(later, device))
-    }
+    if not has_answered(later, device) { same_node(part, later, device) }
   }
 }
 
@@ -181,7 +168,5 @@ proof fn has_node_and_link(reports: [Report], device: Text) {
       and report.neighbors.first_where(line => line.remote.device == device) is some(line) {
     near = End { device: report.device, port: line.port }
     prove sees(reports, near, line.remote)
-    prove merge_links(reports).has(Cable { a: near, b: line.remote })
-      or merge_links(reports).has(Cable { a: line.remote, b: near })
   }
 }
