@@ -90,6 +90,15 @@ test "engineers see which devices and addresses have stopped answering" {
   })
 }
 
+test "addresses are found by when they last answered" {
+  with_network(() => {
+    then = ann().get("/addresses/10.0.0.3").text_at("last_answered_at")
+    filter = "last_answered_at <= {then} and last_polled_at > {then}"
+    silent = ann().get("/addresses?filter={filter.percent_encode()}")
+    expect silent.int_at("items.size") == 1 and silent.text_at("items.0.ip") == "10.0.0.3"
+  })
+}
+
 test "a search's results come in pages" {
   with_network(() => {
     path = "/links?limit=2&filter={`device = "x"`.percent_encode()}"
