@@ -37,6 +37,9 @@
   every device is silent.
 - A reply is bad as a whole if it's over 4 MiB, lacks `neighbors` or has more than 4,096, or has an
   id that's blank, over 255 bytes or holds a character below the space.
-- Each copy of the service makes up to 64 polls at once. Polls beyond that wait their turn.
-- A search that compares a state, a status or a failure with one that doesn't exist gets 400.
+- Each copy of the service makes up to 64 polls at once. Polls beyond that wait, and the wait
+  isn't part of their 5 seconds. They aren't strictly in order: while there's a backlog, some
+  addresses are polled several times as often as others, but none is left out.
+- A search that compares a state, a status or a failure by `=`, `!=` or `in` with one that doesn't
+  exist gets 400.
 - Each page of a list shows the map as it is when that page is asked for.

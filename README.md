@@ -91,11 +91,39 @@ These are proved of the merge (src/topology.stet), for any reports:
 - Marking any reports as failed removes no link, and changes nothing of one but to make it stale. A
   link is stale just when an end that reports it does so only from failing addresses.
 
-The rest is only tested: reading a device's reply and telling which polls failed, respelling MAC
-addresses, the schedule, searches, tokens, and the saved map. After a poll the service merges just
-the devices that it bears on, and tests compare the result with a plain model of the whole network,
-and try races, crashes and outages. At run time, the database also refuses a link whose `state`
-disagrees with its `reported_by`, or whose ends aren't nodes.
+These are proved of the service around it. A proof sees which functions are called and with what,
+but not what their SQL does.
+- After a change the service merges just the devices that it bears on. That gives the same nodes and
+  links as merging every report would (src/partial_merge.stet). The proof is about a description of
+  the rows that are read and replaced. That the SQL fits it is tested, and partly checked below.
+- A poll only counts as an answer if a whole reply came with the status 200. A failed poll, of any
+  kind, never replaces or removes its address's report, and marks it stale. An answer is saved as
+  it was read.
+- Only saving a poll and unregistering an address call the functions that change a report.
+- Each change to a report comes after a call for the map's lock, and is followed by a merge of both
+  its old and its new device. That the lock keeps several copies apart is only tested.
+- Every route but /healthz needs a credential. That only the listed tokens pass is only tested.
+
+These aren't proved, but the database checks them as it commits, and refuses a write that breaks one
+(src/database.stet):
+- When a report is added, changed or removed, the links at its device are just those that the
+  reports give, with the right `reported_by` and `stale`. A write to links or to a report's lines
+  alone, which the service never makes, doesn't set off this check.
+- A link's `state` agrees with its `reported_by`, and its ends are nodes.
+- An address that has answered is in its device's node, once, and in no other. A node's `status`
+  agrees with its addresses.
+- An address that has answered has a report, which is stale just when the address is failing. A
+  failing address loses none of its neighbors, until it answers or is unregistered.
+
+The rest is only tested:
+- Reading a reply, its limits, which failure a poll shows, and respelling addresses.
+- The schedule and `POLL_INTERVAL`, also with 300 devices hanging at once.
+- Searches and their pages, on fixed cases, and on random ones against a plain model.
+- That the lists show the saved map, and that a device which nobody sees any more leaves it. Tests
+  compare them with a plain model of the whole network, and try a sample of races, crashes and
+  outages. Some run two copies of the service on one database.
+- That a stranger learns nothing of the map, and that no token is logged, saved or sent on.
 
 On four cores, with 5,000 switches and 124,000 links, the first map took a minute and a half, and
-listing all of its links took a second.
+listing all of its links took a second. The checks cost most on a router with many addresses and a
+huge table: one with 30 addresses and 4,096 neighbors, all with the longest ids, took 40 s to map.
