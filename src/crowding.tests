@@ -21,22 +21,52 @@ fn hold(lock: Sql) {
   }
 }
 
-test "polls go on while eight searches are slow" {
+// Each of these is held up by a lock that a poll which finds nothing new doesn't need.
+table Slow      | lock: Sql {
+  link_search   | "lock table link"
+  node_search   | "lock table node"
+  registering   | "insert into address (ip) values ('10.0.2.1')"
+  unregistering | "lock table link"
+}
+
+// Makes the nth of several such requests, and expects its usual answer in the end.
+fn Slow.request(self, n: Int) {
+  match self {
+    :link_search => expect ann().get("/links").status() == 200
+    :node_search => expect ann().get("/nodes").status() == 200
+    :registering => expect register("10.0.2.1").status() == 409
+    :unregistering => expect ann().delete("/addresses/10.0.1.{n}").status() == 204
+  }
+}
+
+// Runs `meanwhile`, which may take 22 s, while this many of Ann's requests are waiting.
+fn while_waiting(slow: Slow, count: Int, meanwhile: fn()) {
   with_server(() => {
-    Peers.answer("10.0.0.1", "x", ["1 y 2"])
-    _ = register("10.0.0.1")
+    for ip in ["10.0.0.1"] + List.filled_by(count, n => "10.0.1.{n}") {
+      Peers.answer(ip, "x", ["1 y 2"])
+      _ = register(ip)
+    }
+
     wait_for_first_polls()
     _ = tasks.all(
       () => {
-        since = checkpoint()
-        wait(22s)
-        expect since.outgoing_calls("GET").size == 2
+        wait(2s)
+        meanwhile()
       },
-      () => hold("lock table link"),
+      () => hold(slow.lock),
       () => {
         wait(1s)
-        expect tasks.map_index(8, _ => ann().get("/links").status()).all(status => status == 200)
+        tasks.each_index(count, max_tasks: count, n => slow.request(n))
       },
     )
+  })
+}
+
+test "polls keep to their schedule, however many requests of any kind are slow" {
+  set_time_limit(5m)
+  while_waiting(each(Slow.all), each(8, 40), () => {
+    since = checkpoint()
+    wait(22s)
+    expect since.outgoing_calls("GET /devices/10.0.0.1/neighbors").size == 2
   })
 }
