@@ -36,6 +36,7 @@ Set a device's `is_off` to `true` in example-network.json, and after its next po
 | `ENGINEER_TOKENS` | `name:token` pairs, separated by commas. Every route but /healthz needs one of the tokens |
 | `SIMULATOR_URL` | Where the simulated devices are |
 | `DATABASE_URL` | A Postgres URL. If it isn't set, `with-database` starts a development database |
+| `SQL_POOL` | How many database connections each copy has for requests, by default 16. Polls have half as many again |
 | `POLL_INTERVAL` | The wait between an address's polls, from `1s` to `24h`. The default is `1m` |
 | `HOST`, `PORT`, `HOSTS` | Where it listens, by default 127.0.0.1:8080, and the names that it answers to |
 
@@ -117,7 +118,7 @@ These aren't proved, but the database checks them as it commits, and refuses a w
 
 The rest is only tested:
 - Reading a reply, its limits, which failure a poll shows, and respelling addresses.
-- The schedule and `POLL_INTERVAL`, also with 300 devices hanging at once.
+- The schedule and `POLL_INTERVAL`, also with 300 devices hanging at once, or 40 slow requests.
 - Searches and their pages, on fixed cases, and on random ones against a plain model.
 - That the lists show the saved map, and that a device which nobody sees any more leaves it. Tests
   compare them with a plain model of the whole network, and try a sample of races, crashes and

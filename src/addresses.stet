@@ -7,6 +7,7 @@ import server/db { Tx }
 import server/http { Created, SignedIn }
 import server/jobs
 import server/jobs_sql
+import server/slots
 import server/tables
 import server/verbs { Verbs }
 import ./devices { Devices, Failure, Outcome }
@@ -39,7 +40,7 @@ pub fn registered() -> sql.Rows<Addresses> { Addresses.rows().read_only() }
 pub fn add_routes(edit router: http.Router<Text>) {
   router.change("POST /addresses", add_address)
   router.read("GET /addresses/:ip", show_address)
-  router.change("DELETE /addresses/:ip", remove_address)
+  router.write("DELETE /addresses/:ip", unregister)
 }
 
 // An address is saved in one spelling, so that it can't be registered twice under two.
@@ -60,8 +61,16 @@ fn show_address(_: SignedIn<Text>, ip: Addr) -> Address {
   error.found(db.one<Address>("select * from {Addresses.rows()} where ip = {spelling(ip)}"))
 }
 
+// Removals take turns on the map's lock anyway. If they queued there, each would have its row
+// locked, and the polls that waited for those rows would leave no connection for the others.
+fn unregister(_: SignedIn<Text>, ip: Addr) {
+  slots.run_when_free("removals", () => 1, forever, () => {
+    db.transaction(tx => remove_address(edit tx, ip))
+  }) else fail error.unavailable("other addresses are still being unregistered")
+}
+
 // What only this address reported leaves the map with it.
-fn remove_address(_: SignedIn<Text>, edit tx: Tx, ip: Addr) {
+fn remove_address(edit tx: Tx, ip: Addr) {
   // The row is locked before the map is, as in a poll, so the two can't deadlock.
   id = error.found(
     tx.one<Int>("select id from {Addresses.rows()} where ip = {spelling(ip)} for update")

@@ -2,9 +2,9 @@
 import sql
 import tasks
 import server/db
-import server/scenarios { Peers, checkpoint, wait }
+import server/scenarios { Peers, becomes_true, checkpoint, wait }
 import server/test_db
-import ./helpers { FakeSimulator, ann, register, wait_for_first_polls, with_server }
+import ./helpers { FakeSimulator, ann, register, with_server }
 
 with scenarios, Peers = FakeSimulator {}
 
@@ -47,7 +47,8 @@ fn while_waiting(slow: Slow, count: Int, meanwhile: fn()) {
       _ = register(ip)
     }
 
-    wait_for_first_polls()
+    // A first poll changes the map, so it would wait for the test's lock too.
+    expect becomes_true(9s, () => not ann().get("/addresses").contains("pending"))
     _ = tasks.all(
       () => {
         wait(2s)

@@ -49,7 +49,8 @@ fn add_routes(
   addresses.add_routes(edit router)
   search.add_routes(edit router)
   router.background(() => {
-    with Db = background { addresses.poll_forever(network, interval) }
+    // In the requests' pool, a few slow searches would leave no connection for any poll.
+    with db.Pool = db.new_pool(), Db = background { addresses.poll_forever(network, interval) }
   })
 
   router.health("/healthz", () => true)
@@ -71,8 +72,7 @@ fn main() {
   var opened = db.open_from_settings(db.all_read_committed())
   opened.migrate<database.Migrations>()
 
-  // Polls get at most half of the connections, or those that wait for the map's lock in an outage
-  // would leave none for the engineers who are searching it.
+  // Polls get half as many connections as requests do. More would only wait for the map's lock.
   background = opened.for_background()
 
   cores.each(config.core_count(port), _ => {
