@@ -1,10 +1,10 @@
-// Slow requests mustn't hold up the polls.
+// Slow requests mustn't hold up the polls, or other engineers.
 import sql
 import tasks
 import server/db
 import server/scenarios { Peers, becomes_true, checkpoint, wait }
 import server/test_db
-import ./helpers { FakeSimulator, ann, register, with_server }
+import ./helpers { FakeSimulator, ann, bob, register, with_server }
 
 with scenarios, Peers = FakeSimulator {}
 
@@ -69,5 +69,11 @@ test "polls keep to their schedule, however many requests of any kind are slow" 
     since = checkpoint()
     wait(22s)
     expect since.outgoing_calls("GET /devices/10.0.0.1/neighbors").size == 2
+  })
+}
+
+test "a colleague's search is answered while sixteen of Ann's are slow" {
+  while_waiting(:link_search, 16, () => {
+    expect bob().with_timeout(1s).get("/addresses").end is :status(200)
   })
 }

@@ -10,11 +10,12 @@ import ./database
 import ./main
 
 pub const token: Str = "anns-token-for-the-tests"
+const bobs_token: Str = "bobs-token-for-the-tests"
 
 // Each address is polled every ten seconds.
 pub fn with_server(scene: fn()) {
   settings: [Str] = [
-    "ENGINEER_TOKENS=ann:{token}",
+    "ENGINEER_TOKENS=ann:{token},bob:{bobs_token}",
     "SIMULATOR_URL={peer_address("simulator")}",
     "POLL_INTERVAL=10s",
   ]
@@ -29,6 +30,10 @@ pub fn wait_for_next_polls() { wait(11s) }
 
 pub fn ann() -> TestClient {
   as_user("ann").with_header("authorization", "Bearer {token}")
+}
+
+pub fn bob() -> TestClient {
+  as_user("bob").with_header("authorization", "Bearer {bobs_token}")
 }
 
 pub fn register(ip: Str, by: TestClient = ann()) -> Reply {
