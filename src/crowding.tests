@@ -72,8 +72,12 @@ test "polls keep to their schedule, however many requests of any kind are slow" 
   })
 }
 
-test "a colleague's search is answered while sixteen of Ann's are slow" {
-  while_waiting(:link_search, 16, () => {
-    expect bob().with_timeout(1s).get("/addresses").end is :status(200)
+test "a colleague is answered at once, however many of Ann's requests of any kind are slow" {
+  set_time_limit(5m)
+  while_waiting(each(Slow.all), each(16, 40), () => {
+    hurried = bob().with_timeout(1s)
+    expect hurried.get("/addresses").end is :status(200)
+    expect hurried.get("/addresses/10.0.0.1").end is :status(200)
+    expect register("10.0.3.1", hurried).end is :status(201)
   })
 }
