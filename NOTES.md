@@ -40,6 +40,8 @@
 - Each copy of the service makes up to 64 polls at once. Polls beyond that wait, and the wait
   isn't part of their 5 seconds. They aren't strictly in order: while there's a backlog, some
   addresses are polled several times as often as others, but none is left out.
+- Each copy runs four of an engineer's searches and registrations at once, and unregisters one
+  address at a time. The rest wait, and the wait is part of a request's 30 seconds.
 - A search that compares a state, a status or a failure by `=`, `!=` or `in` with one that doesn't
   exist gets 400.
 - Each page of a list shows the map as it is when that page is asked for.

@@ -12,6 +12,7 @@ import server/tables
 import server/verbs { Verbs }
 import ./devices { Devices, Failure, Outcome }
 import ./saved_map
+import ./turns
 
 pub type Addresses {}
 
@@ -38,7 +39,7 @@ pub Address is Json { writes_null = true }
 pub fn registered() -> sql.Rows<Addresses> { Addresses.rows().read_only() }
 
 pub fn add_routes(edit router: http.Router<Text>) {
-  router.change("POST /addresses", add_address)
+  router.write("POST /addresses", add_address)
   router.read("GET /addresses/:ip", show_address)
   router.write("DELETE /addresses/:ip", unregister)
 }
@@ -48,11 +49,11 @@ pub fn spelling(ip: Addr) -> Text { "{ip.unmapped()}" }
 
 data NewAddress is Json { ip: Addr }
 
-fn add_address(_: SignedIn<Text>, edit tx: Tx, new: NewAddress) -> Created<Address> {
-  added = tx.execute_one<Address>("""
+fn add_address(engineer: SignedIn<Text>, new: NewAddress) -> Created<Address> {
+  added = turns.as_engineer(engineer, () => db.execute_one<Address>("""
     insert into {Addresses.rows()} (ip) values ({spelling(new.ip)})
     on conflict (ip) do nothing returning *
-    """)
+    """))
 
   Created(added else fail error.conflict(code: "already_registered"))
 }

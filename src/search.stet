@@ -14,6 +14,7 @@ import ./devices { Failure }
 import ./either_end
 import ./saved_map { Link, Node }
 import ./topology { Reporter, State }
+import ./turns
 
 pub fn add_routes(edit router: http.Router<Text>) {
   router.read("GET /links", list_links)
@@ -25,24 +26,24 @@ type Paging = owned.Wanted<1000>
 
 data Search is http.Query { filter: Text = "" }
 
-fn list_links(_: SignedIn<Text>, search: Search, paging: Paging) -> Page<Link> {
+fn list_links(engineer: SignedIn<Text>, search: Search, paging: Paging) -> Page<Link> {
   filter = either_end.passes(search.parsed("links"))
-  db_query.build("links", filter, [], table_for).page<Link>(paging.page())
+  query = db_query.build("links", filter, [], table_for)
+  turns.as_engineer(engineer, () => query.page<Link>(paging.page()))
 }
 
 data NodeKey is Row { device: Text }
 
 // A node's list of addresses can't be a field of a search, so the search only picks the nodes.
-fn list_nodes(_: SignedIn<Text>, search: Search, paging: Paging) -> Page<Node> {
+fn list_nodes(engineer: SignedIn<Text>, search: Search, paging: Paging) -> Page<Node> {
   keys = db_query.build("nodes", search.parsed("nodes"), [], table_for).rows<NodeKey>()
   found = saved_map.nodes().where("device in (select found.device from {keys} found)")
-  db.page<Node>(found, "device", paging.page())
+  turns.as_engineer(engineer, () => db.page<Node>(found, "device", paging.page()))
 }
 
-fn list_addresses(_: SignedIn<Text>, search: Search, paging: Paging) -> Page<Address> {
-  db_query.build("addresses", search.parsed("addresses"), [], table_for).page<Address>(
-    paging.page()
-  )
+fn list_addresses(engineer: SignedIn<Text>, search: Search, paging: Paging) -> Page<Address> {
+  query = db_query.build("addresses", search.parsed("addresses"), [], table_for)
+  turns.as_engineer(engineer, () => query.page<Address>(paging.page()))
 }
 
 fn Search.parsed(self, table: Str) -> Filter {
