@@ -66,6 +66,15 @@ test "only a whole MAC address is found in another spelling" {
   })
 }
 
+test "an access point that's named after its MAC address is found by that part of its name" {
+  with_server(() => {
+    Peers.answer("10.0.0.1", "x", ["1 AP001a.2b3c.4d5e eth0"])
+    _ = register("10.0.0.1")
+    wait_for_first_polls()
+    expect listed_nodes(`device contains "001a.2b3c.4d5e"`) == ["AP001a.2b3c.4d5e unpolled at []"]
+  })
+}
+
 test "links are found by their state, and by which end reports them" {
   with_network(() => {
     expect listed_links(`state = "confirmed"`) == [x_y, x_z]
