@@ -92,7 +92,11 @@ fn Lists.passes(self, fields: Fields, search: Search) -> Bool {
   match search {
     :compare(field, operator, value) => {
       text = fields.get(field) else return operator is :unequal
-      operator.holds(text, value.shown)
+      if operator is :contains | :starts_with | :like {
+        text == value.shown or operator.holds(text, value.typed)
+      } else {
+        operator.holds(text, value.shown)
+      }
     }
     :one_of(field, values) => values.any(value => fields.get(field) == value.shown)
     :is_set(field) => fields[field] == "true"
@@ -241,5 +245,49 @@ test "a search finds just what a plain reading of it does, in pages of any size"
     }
 
     expect telling > 100  // Enough of them found some items and left out others.
+  })
+}
+
+// Many parts of these would be respelled if they were whole addresses.
+const look_alikes: List<(Text, Text)> = [
+  ("10.0.0.1", mac),
+  ("fe80::1", "AP001a.2b3c.4d5e"),
+  ("2001:db8::1", "00-1A-2B-3C-4D-5E-01"),
+  ("2001:db8::ffff:a00:1", "sw_00:1A:2B:3C:4D:5E"),
+]
+
+// These parts are also other spellings of a name, and so find that too.
+const whole_addresses: List<(Text, Text)> = [
+  ("001a.2b3c.4d5e", mac),
+  ("00-1A-2B-3C-4D-5E", mac),
+  ("::ffff:a00:1", "10.0.0.1"),
+]
+
+test "any part of a name, as a list shows it, finds just the names that have it" {
+  set_time_limit(5m)
+  (listing, field) = each((Listing.addresses, "ip"), (Listing.nodes, "device"))
+  with_server(() => {
+    for (ip, device) in look_alikes {
+      Peers.answer(ip, device, [])
+      _ = register(ip)
+    }
+
+    wait_for_first_polls()
+    items = read_pages(listing, "", 1000)
+    names = items.map(item => copy fields_of(item)[field])
+    expect names.size == look_alikes.size
+    for name in names {
+      for start in 0..name.size {
+        for end in start + 1..=name.size {
+          part = name[start..end]
+          operator: Operator = if start == 0 { :starts_with } else { :contains }
+          filter = "{field} {operator.written} {json.quote(part)}"
+          found = read_pages(listing, filter, 1000).map(item => copy fields_of(item)[field])
+
+          expected = names.filter(it => operator.holds(it, part) or whole_addresses.has((part, it)))
+          expect (filter, found) == (filter, expected)
+        }
+      }
+    }
   })
 }
