@@ -1,15 +1,14 @@
 // The routes that list links, nodes and addresses, and the searches that engineers type for them.
-import addr
 import error
 import filters { Filter, Value }
 import sql { Row }
 import server/db { Page }
-import server/db_query { FieldOf, Table, column, relation }
+import server/db_query { Table, column, relation }
 import server/http { SignedIn }
 import server/owned
 import server/verbs { Verbs }
 import ./addresses { Address }
-import ./chassis
+import ./any_spelling
 import ./devices { Failure }
 import ./either_end
 import ./saved_map { Link, Node }
@@ -50,7 +49,7 @@ fn Search.parsed(self, table: Str) -> Filter {
   if @filter.is_blank() { return filters.everything() }
   filter = filters.parse(@filter)  // This also limits its depth.
   check_choices([table], filter)
-  filter
+  any_spelling.allowed_in(filter)
 }
 
 // ## Fields with a few choices
@@ -117,10 +116,10 @@ fn links_table() -> Table {
   db_query.table(
     links,
     fields: [
-      spelled("a_device", as_chassis_id),
+      column("a_device", :text),
       column("a_port", :text),
       column("a_reported", :bool),
-      spelled("b_device", as_chassis_id),
+      column("b_device", :text),
       column("b_port", :text),
       column("b_reported", :bool),
       column("state", :text),
@@ -141,7 +140,7 @@ fn links_table() -> Table {
 fn nodes_table() -> Table {
   db_query.table(
     saved_map.nodes(),
-    fields: [spelled("device", as_chassis_id), column("status", :text)],
+    fields: [column("device", :text), column("status", :text)],
     rule: filters.everything(),
     key: ["device"],
     relations: [relation("address", "device", "addresses", "device")],
@@ -152,31 +151,14 @@ fn addresses_table() -> Table {
   db_query.table(
     addresses.registered(),
     fields: [
-      spelled("ip", as_ip),
+      column("ip", :text),
       column("status", :text),
       column("failure", :text),
-      spelled("device", as_chassis_id),
+      column("device", :text),
       column("last_polled_at", :time),
       column("last_answered_at", :time),
     ],
     rule: filters.everything(),
     key: ["ip"],
   )
-}
-
-// A column that's saved in one spelling, and that a search may give in any.
-fn spelled<T>(name: sql.ColumnOf<T>, take respell: fn(Value) -> Value) -> FieldOf<T> {
-  column<T>(name, :text).compared_by(column<T>(name, :text), respell)
-}
-
-fn as_chassis_id(value: Value) -> Value {
-  if value is :text(id) { :text(chassis.spelling(id)) } else { value }
-}
-
-fn as_ip(value: Value) -> Value {
-  if value is :text(text) and addr.parse(text) is some(ip) {
-    :text(addresses.spelling(ip))
-  } else {
-    value
-  }
 }
