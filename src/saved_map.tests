@@ -25,6 +25,16 @@ test "a device on three addresses is one node, and its link is confirmed by the 
   })
 }
 
+test "a device is one node when its neighbor groups its MAC address differently" {
+  with_server(() => {
+    add_device("10.0.0.1", "001a-2b3c-4d5e", ["1 y 2"])
+    add_device("10.0.0.2", "y", ["2 00:1a:2b:3c:4d:5e 1"])
+    wait_for_first_polls()
+    expect listed_links() == ["00:1a:2b:3c:4d:5e:1 y:2 confirmed by both"]
+    expect listed_nodes().size == 2
+  })
+}
+
 test "failed polls leave the links, as stale, until the devices answer again" {
   with_server(() => {
     add_device("10.0.0.1", "x", ["1 y 2", "2 z 1"])
