@@ -32,6 +32,16 @@ test "a MAC address has one spelling" {
   expect spelling(id) == "00:1a:2b:3c:4d:5e"
 }
 
+test "any MAC address has one spelling, however it's grouped and separated" (bytes: [u8; 6]) {
+  pairs = bytes.map(byte => byte.hex(2))
+  separator = each(":", "-", ".")
+  id = pairs.chunks(each(1, 2, 3)).map(group => group.join("")).join(separator)
+  expect spelling(id) == pairs.join(":") and spelling(id.upper_ascii()) == pairs.join(":")
+
+  // SNMP's tools leave out each byte's leading zero.
+  expect spelling(bytes.map(byte => byte.hex(1)).join(":")) == pairs.join(":")
+}
+
 test "any other id is left as it is" {
   id = each(
     "",
@@ -40,6 +50,12 @@ test "any other id is left as it is" {
     "00:1A:2B:3C:4D",
     "00:1A-2B:3C:4D:5E",
     "00:1A:2B:3C:4D:5G",
+    "00:1A::3C:4D:5E",
+    "00:1A:2B:3C:4D:5E:6F",
+    "001A-2B3C4D5E",
+    "1-2-3-4-5-6",
+    "192.168.100.200",
+    "2001:1:2:3:4:5",
   )
   expect spelling(id) == id
 }
