@@ -24,8 +24,9 @@
 ## Other rules
 - A management address is an IPv4 or IPv6 address, and not a name. All its spellings are one
   address, and `::ffff:10.0.0.1` is 10.0.0.1.
-- A chassis id that's a MAC address, written with colons, dashes or dots, is shown in lower case
-  with colons. Any other id, and every port's name, has to match exactly.
+- A chassis id that's a MAC address, written in twos, fours or sixes with colons, dashes or dots, is
+  shown in lower case with colons. Between colons, a byte may lack its leading zero. Any other id,
+  and every port's name, has to match exactly.
 - Both ends have to name the same two ports. If they differ, there are two one-sided links.
 - A port that sees itself is both ends of its link, so that link is confirmed.
 - A device that's only seen by its neighbors is an `unpolled` node, and goes with its last link.

@@ -5,8 +5,7 @@ const hex_digits = ascii_set("0123456789abcdefABCDEF")
 
 // Returns a MAC address in lower case with colons, and any other id as it is.
 pub fn spelling(id: Str) -> Text {
-  digits = (groups_of(id, ":", 2) else groups_of(id, "-", 2) else groups_of(id, ".", 4))
-    else return copy id
+  digits = (digits_of(id, ":") else digits_of(id, "-") else digits_of(id, ".")) else return copy id
   var spelled = ""
   for at in 0..12 by 2 {
     if at > 0 { spelled.push(':') }
@@ -16,15 +15,17 @@ pub fn spelling(id: Str) -> Text {
   spelled
 }
 
-// Returns the twelve hex digits of `id`, if it has just those, in groups of this size.
-fn groups_of(id: Str, separator: Str, size: Int) -> Text? {
-  groups = id.split_text(separator)
-  if not groups.all(group => group.size == size and group.bytes.all(c => hex_digits.has(c))) {
-    return none
-  }
+// Returns the twelve hex digits of `id`, if it has just those, in equal groups of whole bytes.
+fn digits_of(id: Str, separator: Str) -> Text? {
+  // Between colons, a byte may lack its leading zero.
+  groups: List<Text> = id.split_text(separator)
+    .map(group => if separator == ":" and group.size == 1 { "0{group}" } else { "{group}" })
 
-  digits = id.replace(separator, "")
-  if digits.size == 12 { digits } else { none }
+  digits = groups.join("")
+  is_mac = digits.size == 12
+    and digits.bytes.all(c => hex_digits.has(c))
+    and [2, 4, 6].any(size => groups.all(group => group.size == size))
+  if is_mac { digits } else { none }
 }
 
 test "a MAC address has one spelling" {
