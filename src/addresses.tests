@@ -68,6 +68,18 @@ test "POLL_INTERVAL sets the wait between polls, which is otherwise a minute" {
   })
 }
 
+test "an address that's waiting for a day is polled once POLL_INTERVAL is shortened" {
+  with_server(() => {
+    start(["POLL_INTERVAL=24h"])
+    _ = register("10.0.0.1")
+    wait_for_first_polls()
+    since = checkpoint()
+    start(["POLL_INTERVAL=10s"])
+    wait_for_next_polls()
+    expect since.outgoing_calls("GET").size == 1
+  })
+}
+
 test "the service doesn't start with a POLL_INTERVAL outside its range" {
   with_server(() => {
     kill()
