@@ -1,6 +1,7 @@
 import tasks
 import server/scenarios {
-  Peers, anonymous, becomes_true, checkpoint, kill, move_clock, run_command, set_peer, start, wait,
+  Peers, anonymous, becomes_true, checkpoint, kill, move_clock, run_command, set_peer, start,
+  start_command, wait,
 }
 import ./helpers {
   FakeSimulator, ann, register, wait_for_first_polls, wait_for_next_polls, with_server,
@@ -68,15 +69,29 @@ test "POLL_INTERVAL sets the wait between polls, which is otherwise a minute" {
   })
 }
 
-test "an address that's waiting for a day is polled once POLL_INTERVAL is shortened" {
+test "no address waits longer than today's POLL_INTERVAL, whatever it was last polled under" {
   with_server(() => {
-    start(["POLL_INTERVAL=24h"])
-    _ = register("10.0.0.1")
+    (earlier, is_rolling) = (each("1s", "1m", "24h"), each(false, true))
+    if not is_rolling { kill() }
+    old_copy = start_command("PORT=9000 POLL_INTERVAL={earlier}")
+    wait(1s)
+
+    // In a rolling deploy, either copy may make each of these polls.
+    ips = List.filled_by(20, n => "10.0.0.{n}")
+    for n, ip in ips {
+      if n % 2 == 0 { Peers.answer(ip, "x", []) }
+      expect register(ip, ann().with_port(9000)).status() == 201
+      wait(300ms)
+    }
+
     wait_for_first_polls()
-    since = checkpoint()
-    start(["POLL_INTERVAL=10s"])
-    wait_for_next_polls()
-    expect since.outgoing_calls("GET").size == 1
+    old_copy.signal(:term)
+    if not is_rolling { start([]) }
+    for _ in 0..2 {
+      since = checkpoint()
+      wait_for_next_polls()
+      expect ips.filter(ip => since.outgoing_calls("GET /devices/{ip}").is_empty()) == []
+    }
   })
 }
 
