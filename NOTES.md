@@ -38,6 +38,8 @@
   every device is silent.
 - A reply is bad as a whole if it's over 4 MiB, lacks `neighbors` or has more than 4,096, or has an
   id that's blank, over 255 bytes or holds a character below the space.
+- A shorter `POLL_INTERVAL` also applies to the addresses that are already waiting. A longer one
+  applies from each address's next poll.
 - Each copy of the service makes up to 64 polls at once. Polls beyond that wait, and the wait
   isn't part of their 5 seconds. They aren't strictly in order: while there's a backlog, some
   addresses are polled several times as often as others, but none is left out.

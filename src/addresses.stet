@@ -3,6 +3,7 @@ import addr { Addr }
 import error
 import json { Json }
 import sql { Row }
+import tasks
 import server/db { Tx }
 import server/http { Created, SignedIn }
 import server/jobs
@@ -96,6 +97,19 @@ pub fn poll_forever(network: Devices, interval: Duration) {
     (tx, due, outcome) => save_poll(edit tx, due, outcome, interval),
     jobs.Options { max_concurrent: 64 },
   )
+}
+
+// An address's next poll may have been set under a longer interval, before a restart or by a copy
+// that's being replaced. So this keeps looking for any that's further off than `interval`.
+pub fn shorten_waits_forever(interval: Duration) {
+  loop {
+    _ = db.execute("""
+      update {Addresses.rows()} set next_poll_at = least(last_polled_at, now()) + {interval}
+      where next_poll_at > now() + {interval}
+      """)
+
+    if tasks.sleep(interval) is not :woke { return }
+  }
 }
 
 // A poll only reads, so one that a crash cut short is simply made again.

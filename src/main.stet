@@ -53,6 +53,7 @@ fn add_routes(
     with db.Pool = db.new_pool(), Db = background { addresses.poll_forever(network, interval) }
   })
 
+  router.background(() => addresses.shorten_waits_forever(interval))
   router.health("/healthz", () => true)
 }
 
