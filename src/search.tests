@@ -118,6 +118,21 @@ test "a search's results come in pages" {
   })
 }
 
+test "the next page follows a link with the longest ids that has since been unplugged" {
+  with_server(() => {
+    long = "x".repeat(254)
+    lines = List.filled_by(2, n => "{long}{n} {long}b {long}{n}")
+    Peers.answer("10.0.0.1", "{long}a", lines)
+    _ = register("10.0.0.1")
+    wait_for_first_polls()
+    after = ann().get("/links?limit=1").text_at("next")
+
+    Peers.answer("10.0.0.1", "{long}a", lines[1..])
+    wait_for_next_polls()
+    expect ann().get("/links?after={after}").status() == 200
+  })
+}
+
 test "a search that can't be read gets 400" {
   with_server(() => {
     deep = each(
