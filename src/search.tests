@@ -118,18 +118,21 @@ test "a search's results come in pages" {
   })
 }
 
-test "the next page follows a link with the longest ids that has since been unplugged" {
+test "any list's next page has the rest, even if the last page's items have gone" {
   with_server(() => {
-    long = "x".repeat(254)
-    lines = List.filled_by(2, n => "{long}{n} {long}b {long}{n}")
-    Peers.answer("10.0.0.1", "{long}a", lines)
-    _ = register("10.0.0.1")
-    wait_for_first_polls()
-    after = ann().get("/links?limit=1").text_at("next")
+    path = each("/links", "/nodes", "/addresses")
+    padding = each("", "x".repeat(254), "é".repeat(127), `"`.repeat(254))
+    for n in 1..=3 {
+      Peers.answer("10.0.0.{n}", "{padding}{n}", ["{padding}p {padding}{n} {padding}q"])
+      _ = register("10.0.0.{n}")
+    }
 
-    Peers.answer("10.0.0.1", "{long}a", lines[1..])
-    wait_for_next_polls()
-    expect ann().get("/links?after={after}").status() == 200
+    wait_for_first_polls()
+    after = ann().get("{path}?limit=1").text_at("next")
+    expect ann().delete("/addresses/10.0.0.1").status() == 204
+    rest = ann().get("{path}?after={after}")
+    expect rest.status() == 200 and rest.int_at("items.size") == 2
+    expect rest.body == ann().get(path).body
   })
 }
 
