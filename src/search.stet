@@ -27,8 +27,12 @@ data Search is http.Query { filter: Text = "" }
 
 fn list_links(engineer: SignedIn<Text>, search: Search, paging: Paging) -> Page<Link> {
   filter = either_end.passes(search.parsed("links"))
-  query = db_query.build("links", filter, [], table_for)
-  turns.as_engineer(engineer, () => query.page<Link>(paging.page()))
+  found = db_query.build("links", filter, [], table_for).rows<Link>()
+
+  // db_query's own pages can't go on from a key of over 1,000 bytes once its link has gone.
+  turns.as_engineer(engineer, () => {
+    db.page<Link>(found, "a_device, a_port, b_device, b_port", paging.page())
+  })
 }
 
 data NodeKey is Row { device: Text }
