@@ -1,0 +1,100 @@
+"""What the scripts that run one copy of the built mapper share."""
+import contextlib, hashlib, http.server, json, os, subprocess, threading, time, urllib.parse, urllib.request
+
+TOKEN = "a-token-for-this-script"
+
+
+def longest_id(name):
+    """255 bytes that the database can't compress."""
+    return hashlib.shake_128(name.encode()).hexdigest(128)[:255]
+
+
+def reply(device, lines):
+    keys = ("local_port", "remote_chassis_id", "remote_port")
+    neighbors = [dict(zip(keys, line)) for line in lines]
+    return json.dumps({"chassis_id": device, "neighbors": neighbors}).encode()
+
+
+class Simulator(http.server.BaseHTTPRequestHandler):
+    protocol_version = "HTTP/1.1"
+    replies = {}  # by address
+
+    def ip(self):
+        return self.path.split("/")[2]
+
+    def do_GET(self):
+        body = self.replies.get(self.ip(), b"")
+        self.send_response(200 if body else 504)
+        self.send_header("content-length", str(len(body)))
+        self.end_headers()
+        self.wfile.write(body)
+
+    def log_message(self, *_):
+        pass
+
+
+def call(path, body=None):
+    headers = {"authorization": f"Bearer {TOKEN}", "content-type": "application/json"}
+    data = body and json.dumps(body).encode()
+    with urllib.request.urlopen(urllib.request.Request(os.environ["URL"] + path, data, headers)) as got:
+        return json.load(got)
+
+
+def search(path, text="", **more):
+    return call(f"{path}?{urllib.parse.urlencode({'filter': text, **more})}")
+
+
+def count(path, text=""):
+    page = search(path, text)
+    total = len(page["items"])
+    while "next" in page:
+        page = search(path, text, after=page["next"])
+        total += len(page["items"])
+    return total
+
+
+def wait_until(what, condition):
+    start, slowest = time.monotonic(), 0
+    while True:
+        asked = time.monotonic()
+        if condition():
+            break
+        slowest = max(slowest, time.monotonic() - asked)
+        assert asked - start < 300, f"gave up waiting until {what}"
+        time.sleep(0.5)
+    took = time.monotonic() - start
+    print(f"{took:6.1f} s until {what}, and the slowest look took {slowest:.2f} s", flush=True)
+
+
+def expect_count(path, text, expected):
+    start = time.monotonic()
+    found = count(path, text)
+    assert found == expected, f"{path} {text}: {found}, and not {expected}"
+    print(f"{time.monotonic() - start:6.2f} s for {found} of {path} {text[:60]}", flush=True)
+
+
+def is_serving():
+    try:
+        return call("/nodes") == {"items": []}
+    except OSError:
+        return False
+
+
+@contextlib.contextmanager
+def running_mapper(poll_interval, devices=Simulator):
+    http.server.ThreadingHTTPServer.request_queue_size = 256
+    simulator = http.server.ThreadingHTTPServer(("127.0.0.1", int(os.environ["PORT"]) + 1), devices)
+    threading.Thread(target=simulator.serve_forever, daemon=True).start()
+    mapper = subprocess.Popen([os.environ["PROGRAM"]], env={
+        **os.environ,
+        "ENGINEER_TOKENS": f"ann:{TOKEN}",
+        "SIMULATOR_URL": f"http://127.0.0.1:{simulator.server_port}",
+        "POLL_INTERVAL": poll_interval,
+    })
+
+    try:
+        wait_until("it serves", is_serving)
+        yield
+    finally:
+        mapper.terminate()
+        mapper.wait()
