@@ -33,11 +33,12 @@ class Simulator(http.server.BaseHTTPRequestHandler):
         pass
 
 
-def call(path, body=None):
+def call(path, body=None, method=None):
     headers = {"authorization": f"Bearer {TOKEN}", "content-type": "application/json"}
     data = body and json.dumps(body).encode()
-    with urllib.request.urlopen(urllib.request.Request(os.environ["URL"] + path, data, headers)) as got:
-        return json.load(got)
+    request = urllib.request.Request(os.environ["URL"] + path, data, headers, method=method)
+    with urllib.request.urlopen(request) as got:
+        return None if got.status == 204 else json.load(got)
 
 
 def search(path, text="", **more):
