@@ -1,5 +1,6 @@
 #!/usr/bin/env python3
-"""Unregisters a device that 64 routers each name in a full table."""
+"""Whatever can be mapped can be unregistered, here a device that 64 full tables name, and them."""
+from concurrent.futures import ThreadPoolExecutor
 from harness import Simulator, call, count, expect_count, reply, running_mapper, wait_until
 
 ROUTERS = 64
@@ -17,10 +18,21 @@ def register(ips):
     wait_until("all have answered", lambda: count("/addresses", 'status != "answering"') == 0)
 
 
+def unregister(ip):
+    call(f"/addresses/{ip}", method="DELETE")
+
+
 with running_mapper("24h"):
-    register(list(replies))
+    routers = list(replies)
+    register(routers)
     replies[HUB_IP] = reply("hub", [])
     register([HUB_IP])
 
-    call(f"/addresses/{HUB_IP}", method="DELETE")
+    unregister(HUB_IP)
     expect_count("/nodes", 'status = "unpolled"', 1)
+    expect_count("/links", 'device = "router7"', 4096)
+
+    with ThreadPoolExecutor(ROUTERS) as callers:
+        list(callers.map(unregister, routers))
+    for path in ("/links", "/nodes", "/addresses"):
+        expect_count(path, "", 0)
