@@ -44,7 +44,8 @@
   isn't part of their 5 seconds. They aren't strictly in order: while there's a backlog, some
   addresses are polled several times as often as others, but none is left out.
 - Each copy runs four of an engineer's searches and registrations at once, and unregisters one
-  address at a time. The rest wait, and the wait is part of a request's 30 seconds.
+  address at a time. The rest wait. With its wait, a request may take 30 seconds, and a removal
+  5 minutes.
 - A search that compares a state, a status or a failure by `=`, `!=` or `in` with one that doesn't
   exist gets 400.
 - Each page of a list shows the map as it is when that page is asked for.

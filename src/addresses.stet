@@ -3,6 +3,7 @@ import addr { Addr }
 import error
 import json { Json }
 import sql { Row }
+import system
 import tasks
 import server/db { Tx }
 import server/http { Created, SignedIn }
@@ -42,7 +43,10 @@ pub fn registered() -> sql.Rows<Addresses> { Addresses.rows().read_only() }
 pub fn add_routes(edit router: http.Router<Text>) {
   router.write("POST /addresses", add_address)
   router.read("GET /addresses/:ip", show_address)
-  router.write("DELETE /addresses/:ip", unregister)
+
+  // A removal merges as much as a poll does, so it needs a job's limits and not a request's.
+  merging = http.Options { time_limit: 5m, cpu: 10s, memory: system.no_limit }
+  router.with(merging, group => group.write("DELETE /addresses/:ip", unregister))
 }
 
 // An address is saved in one spelling, so that it can't be registered twice under two.
