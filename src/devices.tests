@@ -1,5 +1,7 @@
-fn poll_answered_by(status: u16, body: Str) -> Outcome {
-  var http = web.FakeHttp { replies: [web.reply(status, body)] }
+fn poll_answered_by(status: u16, body: Str) -> Outcome { poll_ending(web.reply(status, body)) }
+
+fn poll_ending(take result: web.SendResult) -> Outcome {
+  var http = web.FakeHttp { replies: [result] }
   devices = Devices { simulator: web.Client { site: web.site("https://simulator.example") } }
   with Http = edit http { devices.poll("10.0.0.1") }
 }
@@ -52,4 +54,8 @@ test "a table may have 4,096 lines" {
 
 test "only a 200 is an answer" {
   expect poll_answered_by(each(206, 301, 404, 504), reply_with(good_line)) == :failed(:unreachable)
+}
+
+test "a poll that runs out of time partway through the table has timed out" {
+  expect poll_ending(:truncated(200, :timed_out)) == :failed(:timed_out)
 }
