@@ -47,8 +47,8 @@ pub fn Devices.poll(self, address: Str) -> Outcome {
   match @simulator.send("/devices/{address}/neighbors", request) {
     :response(response) if response.status == 200 => read_reply(address, response.body)
     :response(_) | :not_sent(_) | :lost(_) => :failed(:unreachable)
+    :timed_out | :truncated(_, :timed_out | :stalled | :out_of_time) => :failed(:timed_out)
     :too_large(_, _) | :truncated(_, _) => :failed(:bad_reply)
-    :timed_out => :failed(:timed_out)
     :canceled(_) => fail error.unavailable("the poll was canceled")
     :invalid(why) => panic("a poll of an IP address is a valid request: {why}")
   }
