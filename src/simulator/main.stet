@@ -20,13 +20,17 @@ data Device {
 data Network is Json { devices: List<Device> }
 data Reply is Json { chassis_id: Text, neighbors: List<Neighbor> }
 
+fn Device.answers_on(self, ip: Addr) -> Bool {
+  not @is_off and @addresses.any(address => address.unmapped() == ip.unmapped())
+}
+
 fn answer(file: Path, ip: Addr) -> Reply {
   network = settings.json_file<Network>(file) catch e {
     Log.line("{e}")
     fail error.unavailable("the network's file can't be read")
   }
 
-  device = error.found(network.devices.first_where(it => it.addresses.has(ip) and not it.is_off))
+  device = error.found(network.devices.first_where(it => it.answers_on(ip)))
   Reply { chassis_id: device.chassis_id, neighbors: device.neighbors }
 }
 
