@@ -43,6 +43,8 @@ pub fn Devices.poll(self, address: Str) -> Outcome {
       and any web.Client.send returned sent { sent is :response(reply) and reply.status == 200 }
   }
 
+  claim before web.Client.send(_, _, call) { not call.truncate_body and not call.status_only }
+
   request = web.Request { max_body: max_reply_bytes }
   match @simulator.send("/devices/{address}/neighbors", request) {
     :response(response) if response.status == 200 => read_reply(address, response.body)

@@ -29,6 +29,8 @@ pub fn links() -> sql.Rows<Link> { Link.rows().read_only() }
 
 // The caller has locked the address's row, so nothing else can change its report.
 pub fn record_poll(edit tx: Tx, address: Str, outcome: Outcome) {
+  require if outcome is :answered(answer) { answer.address == address }
+
   // A failed poll neither replaces nor removes a report, whatever the failure was. It only marks
   // this address's as stale, and it does unless that's missing or stale already.
   claim if outcome is :failed(_) { reports.save never called and reports.remove never called }
@@ -52,9 +54,20 @@ pub fn record_poll(edit tx: Tx, address: Str, outcome: Outcome) {
         and (was.is_stale == answer.is_stale or reports.set_stale returned _))
   }
 
-  // A change is made under the lock, and then both its old and its new device are merged again.
-  claim before reports.save(_, _) { lock_map returned _ }
-  claim before reports.set_stale(_, _, _) { lock_map returned _ }
+  // A change is made under the lock, once the old report has been read. Then both its old and its
+  // new device are merged again.
+  claim before reports.save(_, saved) {
+    lock_map returned _ and reports.of_address(_, saved.address) returned _
+  }
+
+  claim before reports.set_stale(_, marked, _) {
+    lock_map returned _ and reports.of_address(_, marked) returned _
+  }
+
+  claim before reports.remove(_, removed) {
+    lock_map returned _ and reports.of_address(_, removed) returned _
+  }
+
   claim before merge_again(_, devices) {
     lock_map returned _
       and (every reports.of_address returned found {
@@ -69,6 +82,10 @@ pub fn record_poll(edit tx: Tx, address: Str, outcome: Outcome) {
 
   claim if succeeds {
     after reports.set_stale returned _ { merge_again returned _ }
+  }
+
+  claim if succeeds {
+    after reports.remove returned _ { merge_again returned _ }
   }
 
   earlier = reports.of_address(edit tx, address)
@@ -94,7 +111,18 @@ pub fn record_poll(edit tx: Tx, address: Str, outcome: Outcome) {
 
 // The caller has locked the address's row here too.
 pub fn forget_address(edit tx: Tx, address: Str) {
-  claim before reports.remove(_, removed) { lock_map returned _ and removed == address }
+  // Its report is removed if it has one, and no other is changed.
+  claim if succeeds {
+    reports.remove returned _ or reports.of_address(_, address) returned none
+  }
+
+  claim reports.save never called and reports.set_stale never called
+
+  // That's done under the lock, once the report has been read. Then its device is merged again.
+  claim before reports.remove(_, removed) {
+    removed == address and lock_map returned _ and reports.of_address(_, address) returned _
+  }
+
   claim before merge_again(_, devices) {
     lock_map returned _ and every reports.of_address returned found {
       if found is some(was) { devices.has(was.device) }
