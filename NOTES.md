@@ -12,6 +12,17 @@
   confirmed when one of its ends stops answering.
 - **Who may use the service?** The spec has no accounts. Here every engineer has a token from a
   setting, and all of them share one map.
+- **How large can one device be?** Here there's no limit, but each change merges all of its device's
+  links again, while other changes wait. If 300 switches share a chassis id, they take minutes to
+  map and not seconds. A device that a million lines name can't be saved at all, and its address
+  keeps its last status. The alternatives are a limit, or merging just the cables that changed.
+- **How soon must an outage show?** Here a hung device takes one of 64 polls for 5 seconds, so with
+  1,500 of them an address that answers may wait 3 minutes for a poll. More polls at once would
+  shorten that, and put more load on the devices.
+- **Is `001A2B3C4D5E` a MAC address?** Here it isn't, since it could be a serial number. So a device
+  that's written both with and without separators is two nodes.
+- **What should /healthz say?** Here it's 200 while the process serves, even if the database is down
+  or no poll is being saved. Only `last_polled_at` and the log show that.
 
 ## What must always hold
 1. The map is the same whatever order the devices answer in.
@@ -36,6 +47,8 @@
   that reports it still does so on another address.
 - A poll fails if it takes over 5 seconds or its status isn't 200. So if the simulator is down,
   every device is silent.
+- A failure is `timed_out` if the 5 seconds run out, even partway through a reply. It's `bad_reply`
+  if the table is bad or breaks off, and `unreachable` if there's no reply or another status.
 - A reply is bad as a whole if it's over 4 MiB, lacks `neighbors` or has more than 4,096, or has an
   id that's blank, over 255 bytes or holds a character below the space.
 - A shorter `POLL_INTERVAL` also applies to the addresses that are already waiting. A longer one
@@ -48,4 +61,7 @@
   5 minutes.
 - A search that compares a state, a status or a failure by `=`, `!=` or `in` with one that doesn't
   exist gets 400.
+- A link search may have 250 comparisons, and name `node` or `address` 25 times. The other lists
+  allow twice that. An `in (…)` counts once, however long it is.
+- A list ignores parameters that it doesn't have, so `/links?state=one_sided` lists every link.
 - Each page of a list shows the map as it is when that page is asked for.

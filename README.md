@@ -101,6 +101,7 @@ but not what their SQL does.
   kind, never replaces or removes its address's report, and marks it stale. An answer is saved as
   it was read.
 - Only saving a poll and unregistering an address call the functions that change a report.
+  Taking an address off the map removes its report, and changes no other.
 - Each change to a report comes after a call for the map's lock, and is followed by a merge of both
   its old and its new device. That the lock keeps several copies apart is only tested.
 - Every route but /healthz needs a credential. That only the listed tokens pass is only tested.
@@ -119,6 +120,8 @@ These aren't proved, but the database checks them as it commits, and refuses a w
 The rest is only tested:
 - Reading a reply, its limits, which failure a poll shows, and respelling addresses.
 - The schedule and `POLL_INTERVAL`, also with 300 devices hanging at once, or 40 slow requests.
+- That one engineer's slow requests don't hold up another's, though a removal waits for any
+  other. Four engineers' slow searches can still use up the connections for requests.
 - Searches and their pages, on fixed cases, and on random ones against a plain model.
 - That the lists show the saved map, and that a device which nobody sees any more leaves it. Tests
   compare them with a plain model of the whole network, and try a sample of races, crashes and
