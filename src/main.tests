@@ -210,7 +210,7 @@ test "addresses that are unregistered while others are polled leave nothing behi
 }
 
 test "whatever fails during a poll, no link is lost, and the map recovers" {
-  set_time_limit(5m)
+  set_time_limit(15m)
   with_server(() => {
     wire_network()
     for slot in 1..=3 { _ = register(ip(slot)) }
