@@ -1,28 +1,11 @@
 # Notes
 
 ## Open questions about the spec
-- **How is a simulated device reached?** The spec names no protocol. Here the service asks a
-  simulator over HTTP for the device at each address, and never connects to the address itself.
-- **Does a link ever go away?** The spec only says that a failed poll doesn't remove one. Here a
-  successful poll replaces all that its address said before, so an unplugged cable leaves the map.
-- **What if one device's addresses disagree?** The device reports a link if any of its addresses
-  does, since preferring the latest would make the map depend on the order of polls. So a link that
-  only a dead address still reports stays, as stale, until that address answers or is unregistered.
-- **Is "stale" a third state?** Here it's a mark beside the state, so a confirmed link stays
-  confirmed when one of its ends stops answering.
-- **Who may use the service?** The spec has no accounts. Here every engineer has a token from a
-  setting, and all of them share one map.
-- **How large can one device be?** Here there's no limit, but each change merges all of its device's
-  links again, while other changes wait. If 300 switches share a chassis id, they take minutes to
-  map and not seconds. A device that a million lines name can't be saved at all, and its address
-  keeps its last status. The alternatives are a limit, or merging just the cables that changed.
-- **How soon must an outage show?** Here a hung device takes one of 64 polls for 5 seconds, so with
-  1,500 of them an address that answers may wait 3 minutes for a poll. More polls at once would
-  shorten that, and put more load on the devices.
-- **Is `001A2B3C4D5E` a MAC address?** Here it isn't, since it could be a serial number. So a device
-  that's written both with and without separators is two nodes.
-- **What should /healthz say?** Here it's 200 while the process serves, even if the database is down
-  or no poll is being saved. Only `last_polled_at` and the log show that.
+- **Is an empty `as_of=` a time that can't be read?** Here it is, and gets 400, although an empty
+  `filter` or `after` counts as left out. Otherwise a script whose variable wasn't set would take
+  the present map for a past one.
+- **Does `GET /addresses/IP` refuse `as_of` too?** The ticket only names the list. Here it still
+  ignores its parameters, as /changes ignores `as_of`.
 
 ## What must always hold
 1. The map is the same whatever order the devices answer in.
@@ -30,14 +13,27 @@
 3. A link is confirmed only when both ends report it, and is one-sided otherwise.
 4. A failed poll never takes a link off the map. It only marks it stale.
 5. Every registered address keeps being polled, whatever happens to the others or to the service.
-6. Nobody without a token sees or changes the map.
+6. Nobody without a token sees or changes the map, or sees its history.
+7. Replaying the changes from the first gives exactly the map, whatever crashes or races happen.
+   Each `before` is that item's previous `after`, or null if it has none.
+8. A change that has been listed never alters, and none appears ahead of it later.
+9. A failed poll's changes only make links stale and nodes silent.
 
 ## Other rules
+- The service asks a simulator over HTTP for the device at each address, and never connects to the
+  address itself.
+- Every engineer has a token from a setting, and all of them share one map.
+- A successful poll replaces all that its address said before, so an unplugged cable leaves the map.
+- A device reports a link if any of its addresses does. So a link that only a dead address still
+  reports stays, as stale, until that address answers or is unregistered.
+- `stale` is a mark beside a link's state, so a confirmed link stays confirmed when one of its ends
+  stops answering.
 - A management address is an IPv4 or IPv6 address, and not a name. All its spellings are one
   address, and `::ffff:10.0.0.1` is 10.0.0.1.
 - A chassis id that's a MAC address, written in twos, fours or sixes with colons, dashes or dots, is
   shown in lower case with colons. Between colons, a byte may lack its leading zero. Any other id,
-  and every port's name, has to match exactly.
+  and every port's name, has to match exactly. That includes `001A2B3C4D5E`, which could be a serial
+  number, so a device that's written both with and without separators is two nodes.
 - Both ends have to name the same two ports. If they differ, there are two one-sided links.
 - A port that sees itself is both ends of its link, so that link is confirmed.
 - A device that's only seen by its neighbors is an `unpolled` node, and goes with its last link.
@@ -59,9 +55,37 @@
 - Each copy runs four of an engineer's searches and registrations at once, and unregisters one
   address at a time. The rest wait. With its wait, a request may take 30 seconds, and a removal
   5 minutes.
-- A search that compares a state, a status or a failure by `=`, `!=` or `in` with one that doesn't
-  exist gets 400.
-- A link search may have 250 comparisons, and name `node` or `address` 25 times. The other lists
-  allow twice that. An `in (…)` counts once, however long it is.
+- A search that compares a state, a status, a failure, a subject, a kind or a cause by `=`, `!=` or
+  `in` with one that doesn't exist gets 400.
+- A search of links or changes may have 250 comparisons, and one of links may name `node` or
+  `address` 25 times. The other lists allow twice that. An `in (…)` counts once, however long it is.
 - A list ignores parameters that it doesn't have, so `/links?state=one_sided` lists every link.
-- Each page of a list shows the map as it is when that page is asked for.
+- Without `as_of`, each page of a list shows the map as it is when that page is asked for.
+
+### The history
+- A node is known by its chassis id, and a link by its two ends, so a moved cable is a removal and
+  an addition.
+- One poll or unregistering gives one change for each item that it leaves different, and no others.
+  Those come together, nodes first, each in its list's order.
+- They share one `at`, which is later than that of all earlier changes. It's the database's time, or
+  a microsecond after the last change if its clock has been set back.
+- A change's `at` is taken just before it's committed. So the map as of a moment ago can still gain
+  a change that was being saved then. The map as of a listed `at`, or of any earlier time, is final.
+- The history begins when a version that keeps one first starts on a database. What's on the map
+  then is recorded once, as `added` with the cause `start`. An older version won't start after that.
+- Changes are kept for good, also those of an unregistered address.
+- An `as_of` that can't be read gets 400. So does one before the history began, and the error says
+  when that was. A future one gives the present map.
+- With `as_of`, /addresses gets 400, and so does any address field but `ip`.
+- With 400 switches, 12,000 phones and a million changes, polls and present-day searches are about
+  as fast as with none. One device's changes, the newest changes and a page of a past map each come
+  within about a second.
+
+### Known limits
+- A device may be of any size, but each change merges all of its links again, while other changes
+  wait. If 300 switches share a chassis id, they take minutes to map and not seconds. A device that
+  a million lines name can't be saved at all, and its address keeps its last status.
+- A hung device takes one of 64 polls for 5 seconds, so with 1,500 of them an address that answers
+  may wait 3 minutes for a poll.
+- /healthz is 200 while the process serves, even if the database is down or no poll is being saved.
+  Only `last_polled_at` and the log show that.
