@@ -69,19 +69,19 @@ fn show_address(_: SignedIn<Text>, ip: Addr) -> Address {
 
 // Removals take turns on the map's lock anyway. If they queued there, each would have its row
 // locked, and the polls that waited for those rows would leave no connection for the others.
-fn unregister(_: SignedIn<Text>, ip: Addr) {
+fn unregister(engineer: SignedIn<Text>, ip: Addr) {
   slots.run_when_free("removals", () => 1, forever, () => {
-    db.transaction(tx => remove_address(edit tx, ip))
+    db.transaction(tx => remove_address(edit tx, ip, engineer.id))
   }) else fail error.unavailable("other addresses are still being unregistered")
 }
 
 // What only this address reported leaves the map with it.
-fn remove_address(edit tx: Tx, ip: Addr) {
+fn remove_address(edit tx: Tx, ip: Addr, engineer: Str) {
   // The row is locked before the map is, as in a poll, so the two can't deadlock.
   id = error.found(
     tx.one<Int>("select id from {Addresses.rows()} where ip = {spelling(ip)} for update")
   )
-  saved_map.forget_address(edit tx, spelling(ip))
+  saved_map.forget_address(edit tx, spelling(ip), engineer)
   tx.must_change("delete from {Addresses.rows()} where id = {id}")
 }
 

@@ -162,5 +162,36 @@ pub Migrations is db.Schema {
             and neighbor.remote_device = old.remote_device and neighbor.remote_port = old.remote_port)
         """,
     ),
+
+    // An older build would change the map and not record it, so it mustn't start.
+    db.step(
+      "create_history",
+      """
+        create table history (began_at timestamptz not null, last_at timestamptz not null);
+        insert into history values (now(), now());
+        create table change (
+          number bigserial primary key,
+          at timestamptz not null,
+          cause text not null,
+          ip text collate "C",
+          engineer text collate "C",
+          subject text not null,
+          kind text not null,
+          a_device text collate "C" not null,
+          a_port text collate "C",
+          b_device text collate "C" not null,
+          b_port text collate "C",
+          old_status text,
+          old_addresses text[],
+          old_state text,
+          old_reported_by text,
+          old_stale boolean,
+          status text,
+          addresses text[],
+          state text,
+          reported_by text,
+          stale boolean)
+        """,
+    ).block_rollback(),
   ]
 }

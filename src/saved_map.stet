@@ -1,10 +1,13 @@
 // The map's nodes and links, as they're saved. They always equal the merge of the saved reports,
 // since a report only changes here, in a transaction that merges the devices it bears on again.
+// That transaction also records in the history whatever it leaves different.
 import json { Json }
 import sql { Row }
 import server/db { Tx }
 import server/tables
 import ./devices { Outcome }
+import ./differences
+import ./history { Origin }
 import ./partial_merge
 import ./reports
 import ./topology { Report, Reporter, State, Status }
@@ -68,7 +71,7 @@ pub fn record_poll(edit tx: Tx, address: Str, outcome: Outcome) {
     lock_map returned _ and reports.of_address(_, removed) returned _
   }
 
-  claim before merge_again(_, devices) {
+  claim before merge_again(_, devices, _) {
     lock_map returned _
       and (every reports.of_address returned found {
         if found is some(was) { devices.has(was.device) }
@@ -106,11 +109,12 @@ pub fn record_poll(edit tx: Tx, address: Str, outcome: Outcome) {
     reports.save(edit tx, report)
   }
 
-  merge_again(edit tx, affected)
+  cause: history.Cause = if outcome is :answered(_) { :answer } else { :failure }
+  merge_again(edit tx, affected, Origin { cause, ip: address })
 }
 
 // The caller has locked the address's row here too.
-pub fn forget_address(edit tx: Tx, address: Str) {
+pub fn forget_address(edit tx: Tx, address: Str, engineer: Str) {
   // Its report is removed if it has one, and no other is changed.
   claim if succeeds {
     reports.remove returned _ or reports.of_address(_, address) returned none
@@ -123,7 +127,7 @@ pub fn forget_address(edit tx: Tx, address: Str) {
     removed == address and lock_map returned _ and reports.of_address(_, address) returned _
   }
 
-  claim before merge_again(_, devices) {
+  claim before merge_again(_, devices, _) {
     lock_map returned _ and every reports.of_address returned found {
       if found is some(was) { devices.has(was.device) }
     }
@@ -136,7 +140,7 @@ pub fn forget_address(edit tx: Tx, address: Str) {
   report = reports.of_address(edit tx, address) else return
   lock_map(edit tx)
   reports.remove(edit tx, address)
-  merge_again(edit tx, [report.device])
+  merge_again(edit tx, [report.device], Origin { cause: :unregistered, ip: address, engineer })
 }
 
 // Changes to the map take turns, across all copies of the server. Otherwise a link's two ends could
@@ -147,7 +151,7 @@ fn lock_map(edit tx: Tx) {
 
 // Rewrites these devices' nodes, and every link that ends at one of them. partial_merge.stet proves
 // that these steps give what a merge of all the reports would, so change the two together.
-fn merge_again(edit tx: Tx, affected: [Text]) {
+fn merge_again(edit tx: Tx, affected: [Text], origin: Origin) {
   relevant = reports.about(edit tx, affected)
   merged_nodes = topology.merge_nodes(relevant)
     .map((device, node) => Node { device, status: node.status, addresses: node.addresses })
@@ -162,25 +166,40 @@ fn merge_again(edit tx: Tx, affected: [Text]) {
     stale: link.is_stale,
   })
 
-  removed = tx.execute_all<Link>("""
+  old_links = tx.execute_all<Link>("""
     delete from {Link.rows()} where a_device = any({affected}) or b_device = any({affected})
     returning *
     """)
 
-  tx.execute("delete from {Node.rows()} where device = any({affected})")
+  old_nodes =
+    tx.execute_all<Node>("delete from {Node.rows()} where device = any({affected}) returning *")
 
   // Only part of the other devices' reports was read, so one that has a node already keeps it.
-  _ = tx.insert_all(Node.rows(), merged_nodes, on_conflict: "(device) do nothing")
+  new_nodes = not_on_map(edit tx, merged_nodes)
+  _ = tx.insert_all(Node.rows(), new_nodes)
   _ = tx.insert_all(Link.rows(), merged_links)
-  remove_if_unseen(edit tx, removed.flat_map(link => [copy link.a_device, copy link.b_device]))
+  old_ends = old_links.flat_map(link => [copy link.a_device, copy link.b_device])
+  unseen = remove_if_unseen(edit tx, old_ends)
+
+  earlier = differences.by_identity(old_nodes + unseen, old_links)
+  later = differences.by_identity(new_nodes, merged_links)
+  at = history.next_time(edit tx)
+  history.record(edit tx, at, origin, differences.between(earlier, later))
+}
+
+fn not_on_map(edit tx: Tx, candidates: [Node]) -> List<Node> {
+  devices = candidates.map(node => copy node.device)
+  on_map = Set.of(tx.all<Text>("select device from {nodes()} where device = any({devices})"))
+  candidates.filter(node => not on_map.has(node.device))
 }
 
 // A device that's only known from its neighbors goes with its last link.
-fn remove_if_unseen(edit tx: Tx, candidates: [Text]) {
-  tx.execute("""
+fn remove_if_unseen(edit tx: Tx, candidates: [Text]) -> List<Node> {
+  tx.execute_all<Node>("""
     delete from {Node.rows()}
     where device = any({candidates}) and status = {Status.unpolled}
       and not exists (select from {links()} where link.a_device = node.device)
       and not exists (select from {links()} where link.b_device = node.device)
+    returning *
     """)
 }

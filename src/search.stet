@@ -1,4 +1,5 @@
-// The routes that list links, nodes and addresses, and the searches that engineers type for them.
+// The routes that list links, nodes, addresses and changes, and the searches that engineers type
+// for them.
 import error
 import filters { Filter, Value }
 import sql { Row }
@@ -11,6 +12,7 @@ import ./addresses { Address }
 import ./any_spelling
 import ./devices { Failure }
 import ./either_end
+import ./history { Change }
 import ./saved_map { Link, Node }
 import ./topology { Reporter, State }
 import ./turns
@@ -19,6 +21,7 @@ pub fn add_routes(edit router: http.Router<Text>) {
   router.read("GET /links", list_links)
   router.read("GET /nodes", list_nodes)
   router.read("GET /addresses", list_addresses)
+  router.read("GET /changes", list_changes)
 }
 
 type Paging = owned.Wanted<1000>
@@ -47,6 +50,15 @@ fn list_nodes(engineer: SignedIn<Text>, search: Search, paging: Paging) -> Page<
 fn list_addresses(engineer: SignedIn<Text>, search: Search, paging: Paging) -> Page<Address> {
   query = db_query.build("addresses", search.parsed("addresses"), [], table_for)
   turns.as_engineer(engineer, () => query.page<Address>(paging.page()))
+}
+
+data ChangeKey is Row { number: Int }
+
+fn list_changes(engineer: SignedIn<Text>, paging: Paging) -> Page<Change> {
+  turns.as_engineer(engineer, () => {
+    keys = db.page<ChangeKey>(history.changes(), "number", paging.page())
+    Page { items: history.with_numbers(keys.items.map(key => key.number)), next: keys.next }
+  })
 }
 
 fn Search.parsed(self, table: Str) -> Filter {

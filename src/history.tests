@@ -1,0 +1,179 @@
+import time
+import server/scenarios { Peers, Reply, anonymous, kill, move_clock, start, wait }
+import ./helpers {
+  FakeSimulator, ann, bob, listed_changes, register, wait_for_first_polls, wait_for_next_polls,
+  with_server,
+}
+
+with scenarios, Peers = FakeSimulator {}
+
+fn add_device(ip: Str, device: Str, lines: [Text]) {
+  Peers.answer(ip, device, lines)
+  expect register(ip).status() == 201
+  wait_for_first_polls()
+}
+
+// Returns the changes that `step` and a round of polls add.
+fn added_by(step: fn()) -> List<Text> {
+  count = listed_changes().size
+  step()
+  wait_for_next_polls()
+  copy listed_changes()[count..]
+}
+
+// The time of the nth change, counting from 1.
+fn time_of(n: Int) -> Moment {
+  time.parse(ann().get("/changes").text_at("items.{n - 1}.at")) else panic("it's RFC 3339")
+}
+
+// ## A cable's life
+
+const core: Str = "core answering at [10.0.0.1]"
+const core_twice: Str = "core answering at [10.0.0.1 10.0.1.1]"
+const edge: Str = "edge answering at [10.0.0.2]"
+const silent_edge: Str = "edge silent at [10.0.0.2]"
+const cable: Str = "core:1 edge:7"
+const moved: Str = "core:2 edge:7"
+
+fn core_answers() {
+  expect added_by(() => add_device("10.0.0.1", "core", ["1 edge 7"])) == [
+    "answer 10.0.0.1: added null -> {core}",
+    "answer 10.0.0.1: added null -> edge unpolled at []",
+    "answer 10.0.0.1: added null -> {cable} one_sided by a",
+  ]
+
+  expect time_of(1) == time_of(2) and time_of(2) == time_of(3)
+  expect added_by(() => wait(40s)).is_empty()
+}
+
+fn others_answer() {
+  expect added_by(() => add_device("10.0.0.2", "edge", ["7 core 1"])) == [
+    "answer 10.0.0.2: changed edge unpolled at [] -> {edge}",
+    "answer 10.0.0.2: changed {cable} one_sided by a -> {cable} confirmed by both",
+  ]
+
+  expect added_by(() => add_device("10.0.1.1", "core", ["1 edge 7"]))
+    == ["answer 10.0.1.1: changed {core} -> {core_twice}"]
+  expect added_by(() => Peers.switch_off("10.0.1.1")).is_empty()
+}
+
+fn edge_fails_and_recovers() {
+  expect added_by(() => Peers.switch_off("10.0.0.2")) == [
+    "failure 10.0.0.2: changed {edge} -> {silent_edge}",
+    "failure 10.0.0.2: changed {cable} confirmed by both -> {cable} confirmed by both, stale",
+  ]
+
+  expect time_of(6) < time_of(7) and time_of(7) == time_of(8)
+  expect added_by(() => Peers.garble("10.0.0.2")).is_empty()
+  expect added_by(() => Peers.answer("10.0.0.2", "edge", ["7 core 1"])) == [
+    "answer 10.0.0.2: changed {silent_edge} -> {edge}",
+    "answer 10.0.0.2: changed {cable} confirmed by both, stale -> {cable} confirmed by both",
+  ]
+}
+
+fn ann_unregisters() {
+  expect added_by(() => { expect ann().delete("/addresses/10.0.1.1").status() == 204 })
+    == ["unregistered 10.0.1.1 ann: changed {core_twice} -> {core}"]
+}
+
+fn cable_moves() {
+  expect added_by(() => Peers.answer("10.0.0.1", "core", ["2 edge 7"])) == [
+    "answer 10.0.0.1: changed {cable} confirmed by both -> {cable} one_sided by b",
+    "answer 10.0.0.1: added null -> {moved} one_sided by a",
+  ]
+
+  expect added_by(() => Peers.answer("10.0.0.2", "edge", ["7 core 2"])) == [
+    "answer 10.0.0.2: removed {cable} one_sided by b -> null",
+    "answer 10.0.0.2: changed {moved} one_sided by a -> {moved} confirmed by both",
+  ]
+}
+
+// It leaves 15 changes.
+fn with_cables_life(scene: fn()) {
+  with_server(() => {
+    core_answers()
+    others_answer()
+    edge_fails_and_recovers()
+    ann_unregisters()
+    cable_moves()
+    scene()
+  })
+}
+
+test "each step of a cable's life is listed, also after a restart and in pages" {
+  with_cables_life(() => {
+    whole = ann().get("/changes")
+    kill()
+    start([])
+    expect ann().get("/changes").body == whole.body and whole.int_at("items.size") == 15
+
+    var page = ann().get("/changes?limit=4")
+    for n in 0..15 {
+      if n > 0 and n % 4 == 0 {
+        page = ann().get("/changes?limit=4&after={page.text_at("next")}")
+      }
+
+      expect page.json_at("items.{n % 4}") == whole.json_at("items.{n}")
+    }
+
+    expect page.int_at("items.size") == 3 and not page.contains("next")
+    expect anonymous().get("/changes").status() == 401
+  })
+}
+
+// ## Other changes
+
+test "a change has every field, and shows its item as that item's list does" {
+  with_server(() => {
+    add_device("10.0.0.1", "x", ["1 x 2"])
+    listed = ann().get("/changes")
+    for n, (subject, path) in [("node", "/nodes"), ("link", "/links")] {
+      expect listed.json_at("items.{n}")
+        == "\{\"number\":{n + 1},\"at\":\"{time_of(1)}\","
+          + "\"subject\":\"{subject}\",\"kind\":\"added\",\"before\":null,"
+          + "\"after\":{ann().get(path).json_at("items.0")},"
+          + `"cause":"answer","ip":"10.0.0.1","engineer":null}`
+    }
+  })
+}
+
+test "unregistering records all that goes, and who took it away" {
+  with_server(() => {
+    add_device("2001:db8::1", "y", ["1 x 2"])
+    _ = register("10.0.0.9")
+    expect added_by(() => {
+      for ip in ["10.0.0.9", "2001:DB8:0::1"] {
+        expect bob().delete("/addresses/{ip}").status() == 204
+      }
+    })
+      == [
+        "unregistered 2001:db8::1 bob: removed x unpolled at [] -> null",
+        "unregistered 2001:db8::1 bob: removed y answering at [2001:db8::1] -> null",
+        "unregistered 2001:db8::1 bob: removed x:2 y:1 one_sided by b -> null",
+      ]
+
+    expect listed_changes().size == 6
+  })
+}
+
+test "a new chassis id changes both nodes at once, and not the neighbor that stays" {
+  with_server(() => {
+    add_device("10.0.0.1", "x", ["1 y 2"])
+    expect added_by(() => Peers.answer("10.0.0.1", "w", ["1 y 2"])) == [
+      "answer 10.0.0.1: added null -> w answering at [10.0.0.1]",
+      "answer 10.0.0.1: removed x answering at [10.0.0.1] -> null",
+      "answer 10.0.0.1: added null -> w:1 y:2 one_sided by a",
+      "answer 10.0.0.1: removed x:1 y:2 one_sided by a -> null",
+    ]
+  })
+}
+
+test "a change is later than the last, even if the clock has been set back" {
+  with_server(() => {
+    add_device("10.0.0.1", "x", [])
+    expect Clock.now() - 1s <= time_of(1) <= Clock.now()
+    move_clock(0s - 1h)
+    expect ann().delete("/addresses/10.0.0.1").status() == 204
+    expect time_of(2) == time_of(1) + 1us
+  })
+}
