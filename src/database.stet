@@ -193,5 +193,18 @@ pub Migrations is db.Schema {
           stale boolean)
         """,
     ).block_rollback(),
+    db.step(
+      "record_the_map_at_the_start",
+      """
+        insert into change (at, cause, subject, kind, a_device, b_device, status, addresses)
+          select began_at, 'start', 'node', 'added', device, device, status, addresses
+          from node, history order by device;
+        insert into change
+            (at, cause, subject, kind, a_device, a_port, b_device, b_port, state, reported_by, stale)
+          select began_at, 'start', 'link', 'added',
+            a_device, a_port, b_device, b_port, state, reported_by, stale
+          from link, history order by a_device, a_port, b_device, b_port
+        """,
+    ),
   ]
 }

@@ -1,6 +1,7 @@
 // What the scenes share. They run the real server beside an empty database and a fake simulator, on
 // a simulated network and clock.
 import json { Json }
+import sql
 import server/db { Schema }
 import server/scenarios {
   FakeResponse, PeerRequest, Peers, Reply, TestClient, as_user, peer_address, wait,
@@ -13,14 +14,28 @@ pub const token: Str = "anns-token-for-the-tests"
 const bobs_token: Str = "bobs-token-for-the-tests"
 
 // Each address is polled every ten seconds.
-pub fn with_server(scene: fn()) {
-  settings: [Str] = [
+fn settings() -> List<Text> {
+  [
     "ENGINEER_TOKENS=ann:{token},bob:{bobs_token}",
     "SIMULATOR_URL={peer_address("simulator")}",
     "POLL_INTERVAL=10s",
   ]
+}
 
-  test_db.run(main.main, database.Migrations.steps, settings: settings, scene)
+pub fn with_server(scene: fn()) {
+  test_db.run(main.main, database.Migrations.steps, settings: settings().map(it => it[..]), scene)
+}
+
+// The database is as the last version without a history left it, and no server has started yet.
+pub fn with_old_database(inserts: [Sql], scene: fn()) {
+  test_db.run(
+    main.main,
+    database.Migrations.steps[..11],
+    autostart: false,
+    settings: settings().map(it => it[..]),
+    inserts: inserts,
+    scene,
+  )
 }
 
 // Waits for new addresses to be polled, but not for the others to be polled again.

@@ -1,8 +1,10 @@
 import time
-import server/scenarios { Peers, Reply, anonymous, kill, move_clock, start, wait }
+import server/scenarios {
+  Peers, Reply, anonymous, becomes_true, kill, move_clock, start, start_command, wait,
+}
 import ./helpers {
   FakeSimulator, ann, bob, listed_changes, register, wait_for_first_polls, wait_for_next_polls,
-  with_server,
+  with_old_database, with_server,
 }
 
 with scenarios, Peers = FakeSimulator {}
@@ -118,6 +120,57 @@ test "each step of a cable's life is listed, also after a restart and in pages" 
 
     expect page.int_at("items.size") == 3 and not page.contains("next")
     expect anonymous().get("/changes").status() == 401
+  })
+}
+
+// ## The beginning
+
+// The rows as they are after `others_answer`. The database's rules only let them be added together.
+const old_rows: Sql = """
+  with addresses as (
+    insert into address (ip, status, failure, device) values ('10.0.0.1', 'answering', null, 'core'),
+      ('10.0.0.2', 'answering', null, 'edge'), ('10.0.1.1', 'failing', 'unreachable', 'core')
+  ), reports as (
+    insert into report values
+      ('10.0.0.1', 'core', false), ('10.0.0.2', 'edge', false), ('10.0.1.1', 'core', true)
+  ), neighbors as (
+    insert into neighbor values ('10.0.0.1', '1', 'edge', '7'), ('10.0.0.2', '7', 'core', '1'),
+      ('10.0.1.1', '1', 'edge', '7')
+  ), nodes as (
+    insert into node values ('edge', 'answering', array['10.0.0.2']),
+      ('core', 'answering', array['10.0.0.1', '10.0.1.1'])
+  )
+  insert into link values ('core', '1', 'edge', '7', 'confirmed', 'both', false)
+  """
+
+// Two copies of this version start at once.
+fn with_upgrade(scene: fn()) {
+  with_old_database([old_rows], () => {
+    Peers.answer("10.0.0.1", "core", ["1 edge 7"])
+    Peers.answer("10.0.0.2", "edge", ["7 core 1"])
+    for port in [8090, 9000] { _ = start_command("PORT={port}") }
+    for client in [ann(), ann().with_port(9000)] {
+      expect becomes_true(10s, () => client.get("/changes").end is :status(200))
+    }
+
+    scene()
+  })
+}
+
+test "the map that an older version left is recorded once, and changes go on from there" {
+  with_upgrade(() => {
+    wait_for_next_polls()
+    expect listed_changes() == [
+      "start: added null -> {core_twice}",
+      "start: added null -> {edge}",
+      "start: added null -> {cable} confirmed by both",
+    ]
+
+    expect time_of(1) == time_of(3)
+    expect added_by(() => start([])).is_empty()
+
+    ann_unregisters()
+    expect time_of(3) < time_of(4)
   })
 }
 
