@@ -190,7 +190,10 @@ pub Migrations is db.Schema {
           addresses text[],
           state text,
           reported_by text,
-          stale boolean)
+          stale boolean);
+        create index change_by_time on change (at);
+        create index change_by_a_device on change (a_device);
+        create index change_by_b_device on change (b_device)
         """,
     ).block_rollback(),
     db.step(

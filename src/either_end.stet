@@ -3,14 +3,14 @@
 // `device = "x" and port = "1"` then doesn't find a link with x at one end and port 1 at the other.
 import filters { Filter, Name, Operand }
 
-table Side | near: Str | far: Str {
-  a        | "a"       | "b"
-  b        | "b"       | "a"
-}
+data Side { near: Str, far: Str, peer_column: Str }
 
 // Returns a filter on a link's own columns. A table of ends would need no rewriting, but each page
-// of a search would have to read all of it.
-pub fn passes(search: Filter) -> Filter { :any_of(Side.all.map(side => side.filter(search, 0))) }
+// of a search would have to read all of it. `peer` is read from the far end's `peer_column`.
+pub fn passes(search: Filter, peer_column: Str = "device") -> Filter {
+  sides = [Side { near: "a", far: "b", peer_column }, Side { near: "b", far: "a", peer_column }]
+  :any_of(sides.map(side => side.filter(search, 0)))
+}
 
 // `depth` is how many relations the filter is inside.
 fn Side.filter(self, filter: Filter, depth: Int) -> Filter {
@@ -36,7 +36,7 @@ fn Side.renamed(self, name: Name, depth: Int) -> Name {
   if name.levels_up != depth { return name }  // It's a related row's, and not the link's.
   text: Text = match name.text {
     "device" | "port" | "reported" | "node" | "address" => "{@near}_{name.text}"
-    "peer" => "{@far}_device"
+    "peer" => "{@far}_{@peer_column}"
     "peer_port" => "{@far}_port"
     else => return name
   }

@@ -31,7 +31,7 @@ pub fn changes() -> sql.Rows<Changes> { Changes.rows().read_only() }
 
 // A change as it's saved. The `old_` columns have the item before it, and the others after. A node
 // has its device at both ends, and no ports.
-data Saved is Row {
+pub data Saved is Row {
   at: Moment,
   origin: Origin,
   subject: Subject,

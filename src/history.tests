@@ -123,6 +123,58 @@ test "each step of a cable's life is listed, also after a restart and in pages" 
   })
 }
 
+// Returns their numbers, which have no gaps here.
+fn found_by(filter: Str) -> List<Int> {
+  found = ann().get("/changes?filter={filter.percent_encode()}")
+  List.filled_by(found.int_at("items.size"), n => found.int_at("items.{n}.number"))
+}
+
+test "changes are found by their device, their port, what they did and why" {
+  with_cables_life(() => {
+    expect found_by(`status = "silent"`) == [7]
+    expect found_by(`ip = "::ffff:10.0.1.1"`) == [6, 11]
+    expect found_by(`device = "core" and port = "1"`) == [3, 5, 8, 10, 12, 14]
+    expect found_by(`device = "core" and port = "7"`) == []
+    expect found_by(`old_state = "confirmed" and state != "confirmed"`) == [12]
+    expect found_by(`cause = "unregistered" and engineer = "ann"`) == [11]
+    expect found_by(`subject = "link" and kind != "changed"`) == [3, 13, 14]
+    expect found_by(`old_status = "silent" or old_stale and not stale`) == [9, 10]
+    expect found_by(`number > 13`) == [14, 15]
+    expect found_by("at = {time_of(7)}") == [7, 8]
+    expect found_by("at > {time_of(11)}") == [12, 13, 14, 15]
+  })
+}
+
+test "a node's change has a device, and what a change lacks is null" {
+  with_cables_life(() => {
+    (of_nodes, of_links) = (found_by(`subject = "node"`), found_by(`subject = "link"`))
+    expect found_by(`subject = "node" and device != "core"`) == [2, 4, 7, 9]
+    expect found_by(`peer = "core"`) == of_links and found_by(`status = null`) == of_links
+    for field in ["port", "peer", "peer_port"] { expect found_by("{field} = null") == of_nodes }
+    expect found_by(`device = null`) == [] and found_by(`engineer != null`) == [11]
+    expect found_by(`subject = "link" and state = null and stale = null`) == [14]
+  })
+}
+
+test "a choice or a field that no change can have is refused" {
+  with_server(() => {
+    for filter in [
+      `kind = "deleted"`,
+      `subject != "address"`,
+      `cause in ("answer", "timeout")`,
+      `"stale" = state`,
+      `old_state = "one-sided"`,
+      `status = "failing"`,
+      `not old_status = "pending"`,
+      `reported`,
+      `node.status = "silent"`,
+    ] {
+      expect (filter, ann().get("/changes?filter={filter.percent_encode()}").status())
+        == (filter, 400)
+    }
+  })
+}
+
 // ## The beginning
 
 // The rows as they are after `others_answer`. The database's rules only let them be added together.
@@ -227,6 +279,6 @@ test "a change is later than the last, even if the clock has been set back" {
     expect Clock.now() - 1s <= time_of(1) <= Clock.now()
     move_clock(0s - 1h)
     expect ann().delete("/addresses/10.0.0.1").status() == 204
-    expect time_of(2) == time_of(1) + 1us
+    expect time_of(2) == time_of(1) + 1us and found_by("at > {time_of(1)}") == [2]
   })
 }

@@ -12,7 +12,7 @@ import ./addresses { Address }
 import ./any_spelling
 import ./devices { Failure }
 import ./either_end
-import ./history { Change }
+import ./history { Cause, Change, Kind, Subject }
 import ./saved_map { Link, Node }
 import ./topology { Reporter, State }
 import ./turns
@@ -54,9 +54,12 @@ fn list_addresses(engineer: SignedIn<Text>, search: Search, paging: Paging) -> P
 
 data ChangeKey is Row { number: Int }
 
-fn list_changes(engineer: SignedIn<Text>, paging: Paging) -> Page<Change> {
+// Here too the search only picks the changes. They never alter, so they can be read afterwards.
+fn list_changes(engineer: SignedIn<Text>, search: Search, paging: Paging) -> Page<Change> {
+  filter = either_end.passes(search.parsed("changes"), peer_column: "peer")
+  query = db_query.build("changes", filter, [], table_for)
   turns.as_engineer(engineer, () => {
-    keys = db.page<ChangeKey>(history.changes(), "number", paging.page())
+    keys = query.page<ChangeKey>(paging.page())
     Page { items: history.with_numbers(keys.items.map(key => key.number)), next: keys.next }
   })
 }
@@ -94,16 +97,23 @@ fn check_choice(tables: [Text], field: filters.Name, value: Value) {
   // db_query refuses a name that steps out too far.
   table = tables.get(tables.size - 1 - field.levels_up) else return
   match (table[..], field.text[..]) {
-    ("links", "state") if State.from_name(given) is none =>
+    ("links", "state") | ("changes", "state" | "old_state") if State.from_name(given) is none =>
       fail error.bad_request("state is confirmed or one_sided, and stale is a field of its own")
     ("links", "reported_by") if Reporter.from_name(given) is none =>
       fail error.bad_request("reported_by is a, b or both")
-    ("nodes", "status") if topology.Status.from_name(given) is none =>
-      fail error.bad_request("a node's status is answering, silent or unpolled")
+    ("nodes", "status") | ("changes", "status" | "old_status")
+      if topology.Status.from_name(given) is none =>
+        fail error.bad_request("a node's status is answering, silent or unpolled")
     ("addresses", "status") if addresses.Status.from_name(given) is none =>
       fail error.bad_request("an address's status is pending, answering or failing")
     ("addresses", "failure") if Failure.from_name(given) is none =>
       fail error.bad_request("failure is unreachable, timed_out or bad_reply")
+    ("changes", "subject") if Subject.from_name(given) is none =>
+      fail error.bad_request("subject is node or link")
+    ("changes", "kind") if Kind.from_name(given) is none =>
+      fail error.bad_request("kind is added, changed or removed")
+    ("changes", "cause") if Cause.from_name(given) is none =>
+      fail error.bad_request("cause is answer, failure, unregistered or start")
     else => {}
   }
 }
@@ -117,6 +127,7 @@ fn table_for(take name: Text) -> Table {
     "links" => links_table()
     "nodes" => nodes_table()
     "addresses" => addresses_table()
+    "changes" => changes_table()
     else => panic("every relation leads to one of these tables")
   }
 }
@@ -176,5 +187,43 @@ fn addresses_table() -> Table {
     ],
     rule: filters.everything(),
     key: ["ip"],
+  )
+}
+
+data SearchedChange is Row { number: Int, saved: history.Saved, a_peer: Text?, b_peer: Text? }
+
+fn changes_table() -> Table {
+  // A node's device is at both ends, but it isn't its own peer.
+  changes: sql.Rows<SearchedChange> = """
+    select *, case when subject = {Subject.link} then a_device end as a_peer,
+      case when subject = {Subject.link} then b_device end as b_peer
+    from {history.changes()}
+    """
+
+  db_query.table(
+    changes,
+    fields: [
+      column("number", :int),
+      column("at", :time),
+      column("subject", :text),
+      column("kind", :text),
+      column("cause", :text),
+      column("ip", :text),
+      column("engineer", :text),
+      column("a_device", :text),
+      column("a_port", :text),
+      column("a_peer", :text),
+      column("b_device", :text),
+      column("b_port", :text),
+      column("b_peer", :text),
+      column("state", :text),
+      column("stale", :bool),
+      column("status", :text),
+      column("old_state", :text),
+      column("old_stale", :bool),
+      column("old_status", :text),
+    ],
+    rule: filters.everything(),
+    key: ["number"],
   )
 }

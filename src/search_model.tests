@@ -34,6 +34,7 @@ table Listing | relation: Str {
   links       | ""
   nodes       | "node"
   addresses   | "address"
+  changes     | ""
 }
 
 // A value as an engineer types it, and as the service shows it.
@@ -54,7 +55,7 @@ fn Search.text(self) -> Text {
 // An item's fields, without those that are null.
 type Fields = Map<Text, Text>
 
-// The three lists with no filter. Each item is its JSON.
+// The lists with no filter. Each item is its JSON.
 data Lists { items: Map<Listing, List<Text>> }
 
 fn fields_of(item: Str) -> Fields {
@@ -80,11 +81,31 @@ fn fields_of_end(link: Str, near: Str, far: Str) -> Fields {
   ])
 }
 
+fn fields_of_change(change: Str, near: Str, far: Str) -> Fields {
+  document = json.parse(change)
+  var fields = Fields()
+  for name in ["subject", "kind", "cause", "ip", "engineer"] {
+    if document.at(name).opt_text() is some(text) { fields[name] = text }
+  }
+
+  is_link = fields["subject"] == "link"
+  for (side, prefix) in [("before", "old_"), ("after", "")] {
+    item = document.at(side).json()
+    if item == "null" { continue }
+    for name, text in if is_link { fields_of_end(item, near, far) } else { fields_of(item) } {
+      fields[if name is "state" | "stale" | "status" { "{prefix}{name}" } else { name }] = text
+    }
+  }
+
+  fields
+}
+
 fn Lists.found_by(self, listing: Listing, search: Search) -> List<Text> {
-  @items[listing].filter(item => if listing is :links {
-    @passes(fields_of_end(item, "a", "b"), search) or @passes(fields_of_end(item, "b", "a"), search)
-  } else {
-    @passes(fields_of(item), search)
+  ends = [("a", "b"), ("b", "a")]
+  @items[listing].filter(item => match listing {
+    :links => ends.any(((near, far)) => @passes(fields_of_end(item, near, far), search))
+    :changes => ends.any(((near, far)) => @passes(fields_of_change(item, near, far), search))
+    :nodes | :addresses => @passes(fields_of(item), search)
   })
 }
 
@@ -99,7 +120,7 @@ fn Lists.passes(self, fields: Fields, search: Search) -> Bool {
       }
     }
     :one_of(field, values) => values.any(value => fields.get(field) == value.shown)
-    :is_set(field) => fields[field] == "true"
+    :is_set(field) => fields.get(field) == "true"
     :related(listing, inner) => @items[listing].any(item => {
       other = fields_of(item)
       other.get("device") == fields["device"] and @passes(other, inner)
@@ -147,6 +168,12 @@ fn set_up_network() {
   for n in [1, 2, 3, 4, 5, 10] { _ = register("10.0.0.{n}") }
   _ = register("2001:db8::1")
   wait_for_first_polls()
+
+  // This comes and goes, and so is only in the history.
+  Peers.answer("10.0.0.6", "axb", ["1 core gi2", "2 CORE 1"])
+  _ = register("10.0.0.6")
+  wait_for_first_polls()
+  _ = ann().delete("/addresses/10.0.0.6")
   for ip in ["10.0.0.1", "10.0.0.3"] { Peers.switch_off(ip) }
   wait_for_next_polls()
 }
@@ -174,9 +201,14 @@ fn values_for(listing: Listing, field: Str) -> List<Value> {
       Value { typed: "2001:DB8:0::1", shown: "2001:db8::1" },
       Value { typed: "::ffff:10.0.0.3", shown: "10.0.0.3" },
     ]
-    "state" => as_shown(["confirmed", "one_sided"])
+    "subject" => as_shown(["node", "link"])
+    "kind" => as_shown(["added", "changed", "removed"])
+    "cause" => as_shown(["answer", "failure", "unregistered", "start"])
+    "engineer" => as_shown(["ann", "Ann", "bob"])
+    "state" | "old_state" => as_shown(["confirmed", "one_sided"])
     "failure" => as_shown(["unreachable", "timed_out", "bad_reply"])
-    "status" if listing is :nodes => as_shown(["answering", "silent", "unpolled"])
+    "status" | "old_status" if listing is not :addresses =>
+      as_shown(["answering", "silent", "unpolled"])
     else => as_shown(["pending", "answering", "failing"])
   }
 }
@@ -188,6 +220,9 @@ fn random_search(edit rng: Rng, listing: Listing, depth: Int) -> Search {
     :links => ["device", "port", "peer", "peer_port", "state"]
     :nodes => ["device", "status"]
     :addresses => ["ip", "device", "status", "failure"]
+    :changes => [
+      "subject", "kind", "cause", "ip", "engineer", "device", "port", "peer", "peer_port",
+    ] + ["state", "status", "old_state", "old_status"]
   }
 
   field = pick(edit rng, fields)
@@ -195,8 +230,9 @@ fn random_search(edit rng: Rng, listing: Listing, depth: Int) -> Search {
   match rng.below(if depth == 0 { 5 } else { 11 }) {
     0 => :one_of(field, [pick(edit rng, values), pick(edit rng, values)])
     1 if listing is :links => :is_set(pick<Text>(edit rng, ["reported", "stale"]))
+    1 if listing is :changes => :is_set(pick<Text>(edit rng, ["stale", "old_stale"]))
     5 if listing is :links => :related(:nodes, random_search(edit rng, :nodes, depth - 1))
-    6 if listing is not :addresses =>
+    6 if listing is :links | :nodes =>
       :related(:addresses, random_search(edit rng, :addresses, depth - 1))
     7 => :negated(random_search(edit rng, listing, depth - 1))
     8 | 9 => :both(
@@ -231,7 +267,8 @@ test "a search finds just what a plain reading of it does, in pages of any size"
   with_server(() => {
     set_up_network()
     lists = Lists { items: Map.of(Listing.all, it => (it, read_pages(it, "", 1000))) }
-    expect Listing.all.map(it => lists.items[it].size) == [9, 7, 7]
+    expect [Listing.links, :nodes, :addresses].map(it => lists.items[it].size) == [9, 7, 7]
+    expect lists.items[:changes].size > 30  // How many depends on the order of the first polls.
     for limit in 1..=10 {
       expect read_pages(listing, "", limit) == lists.items[listing]
     }
