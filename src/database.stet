@@ -163,12 +163,15 @@ pub Migrations is db.Schema {
         """,
     ),
 
-    // An older build would change the map and not record it, so it mustn't start.
+    // A node or a link has been as it is from its `since`, and a change's `before` was so from the
+    // change's. An older build would change the map and not record it, so it mustn't start.
     db.step(
       "create_history",
       """
         create table history (began_at timestamptz not null, last_at timestamptz not null);
         insert into history values (now(), now());
+        alter table node add since timestamptz not null default now();
+        alter table link add since timestamptz not null default now();
         create table change (
           number bigserial primary key,
           at timestamptz not null,
@@ -190,9 +193,13 @@ pub Migrations is db.Schema {
           addresses text[],
           state text,
           reported_by text,
-          stale boolean);
+          stale boolean,
+          since timestamptz,
+          lasted tstzrange generated always as
+            (case when since is not null then tstzrange(since, at) end) stored);
         create index change_by_time on change (at);
-        create index change_by_a_device on change (a_device);
+        create index change_by_lasted on change using gist (lasted) where lasted is not null;
+        create index change_by_a_device on change (a_device, subject, at, since);
         create index change_by_b_device on change (b_device)
         """,
     ).block_rollback(),

@@ -55,11 +55,16 @@ pub fn register(ip: Str, by: TestClient = ann()) -> Reply {
   by.post("/addresses", json.object().put("ip", ip).finish())
 }
 
-pub fn listed_links(filter: Str = "") -> List<Text> { listed("/links", filter, describe_link) }
-pub fn listed_nodes(filter: Str = "") -> List<Text> { listed("/nodes", filter, describe_node) }
+pub fn listed_links(filter: Str = "", as_of: Str? = none) -> List<Text> {
+  listed("/links", filter, as_of, describe_link)
+}
+
+pub fn listed_nodes(filter: Str = "", as_of: Str? = none) -> List<Text> {
+  listed("/nodes", filter, as_of, describe_node)
+}
 
 pub fn listed_changes(filter: Str = "") -> List<Text> {
-  listed("/changes", filter, describe_change)
+  listed("/changes", filter, none, describe_change)
 }
 
 // Like "x:1 y:2 confirmed by both, stale".
@@ -88,8 +93,15 @@ fn describe_change(change: json.Node) -> Text {
   "{origin}: {change.at("kind").text()} {sides.join(" -> ")}"
 }
 
-fn listed(path: Str, filter: Str, describe: fn(json.Node) -> Text fails json.Error) -> List<Text> {
-  page = json.parse(ann().get("{path}?filter={filter.percent_encode()}").body)
+fn listed(
+  path: Str,
+  filter: Str,
+  as_of: Str?,
+  describe: fn(json.Node) -> Text fails json.Error,
+) -> List<Text> {
+  var query = "filter={filter.percent_encode()}"
+  if as_of is some(time) { query += "&as_of={time.percent_encode()}" }
+  page = json.parse(ann().get("{path}?{query}").body)
   var described = List<Text>()
   for item in page.at("items").items() { described.push(describe(item)) }
   described

@@ -29,6 +29,10 @@ Changes is tables.Shared { name = "change" }
 
 pub fn changes() -> sql.Rows<Changes> { Changes.rows().read_only() }
 
+pub fn began_at() -> Moment {
+  row.required(db.one<Moment>("select began_at from {Times.rows()}"))
+}
+
 // A change as it's saved. The `old_` columns have the item before it, and the others after. A node
 // has its device at both ends, and no ports.
 pub data Saved is Row {
@@ -50,6 +54,7 @@ pub data Saved is Row {
   state: State? = none,
   reported_by: Reporter? = none,
   stale: Bool? = none,
+  since: Moment? = none,  // when the item became what it was before
 }
 
 // ## Recording
@@ -63,9 +68,21 @@ pub fn next_time(edit tx: Tx) -> Moment {
     """))
 }
 
-// The database numbers them in this order.
-pub fn record(edit tx: Tx, at: Moment, origin: Origin, found: [Difference]) {
-  _ = tx.insert_all(Changes.rows(), found.map(difference => to_saved(at, origin, difference)))
+// The database numbers them in this order. `since` is asked when each `before` came about.
+pub fn record(
+  edit tx: Tx,
+  at: Moment,
+  origin: Origin,
+  found: [Difference],
+  since: fn(Item) -> Moment,
+) {
+  _ = tx.insert_all(
+    Changes.rows(),
+    found.map(difference => Saved {
+      ..to_saved(at, origin, difference),
+      since: difference.before.map(item => since(item)),
+    }),
+  )
 }
 
 table kind_of(was_on_map: Bool, is_on_map: Bool) -> Kind {

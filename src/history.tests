@@ -3,8 +3,8 @@ import server/scenarios {
   Peers, Reply, anonymous, becomes_true, kill, move_clock, start, start_command, wait,
 }
 import ./helpers {
-  FakeSimulator, ann, bob, listed_changes, register, wait_for_first_polls, wait_for_next_polls,
-  with_old_database, with_server,
+  FakeSimulator, ann, bob, listed_changes, listed_links, listed_nodes, register,
+  wait_for_first_polls, wait_for_next_polls, with_old_database, with_server,
 }
 
 with scenarios, Peers = FakeSimulator {}
@@ -175,6 +175,95 @@ test "a choice or a field that no change can have is refused" {
   })
 }
 
+// ## The map as it was
+
+test "the map as of a change's time has that change, and none that came later" {
+  with_cables_life(() => {
+    first = time_of(1)
+    for as_of in [
+      "{first}",
+      time.Timestamp.of(first).format_with_offset(120),
+      "{time_of(4) - 1us}",
+    ] {
+      expect listed_links(as_of: as_of) == ["{cable} one_sided by a"]
+      expect listed_nodes(as_of: as_of) == [core, "edge unpolled at []"]
+    }
+
+    // The second is a nanosecond early.
+    for as_of in [
+      "{first - 1us}",
+      time.Timestamp.of(first - 1us).format_fixed(6).replace("Z", "999Z"),
+    ] {
+      expect listed_links(as_of: as_of).is_empty() and listed_nodes(as_of: as_of).is_empty()
+    }
+
+    for as_of in ["2100-01-01T00:00:00Z", "9999-12-31T23:59:59-12:00"] {
+      expect listed_links(as_of: as_of) == ["{moved} confirmed by both"]
+      expect listed_nodes(as_of: as_of) == [core, edge]
+    }
+  })
+}
+
+test "a search of a past map is about the nodes and the addresses as they were" {
+  with_cables_life(() => {
+    (then, stale) = ("{time_of(7)}", "{cable} confirmed by both, stale")
+    for filter in [
+      `node.status = "silent"`,
+      `address.ip = "10.0.1.1"`,
+      `node.address.ip = "::ffff:10.0.1.1" and port = "1"`,
+      `address.any() and port = "1" and address.any(^device = "core")`,
+      `address.any(ip = "10.0.0.2" and ^peer_port = "1")`,
+    ] {
+      expect listed_links(filter).is_empty() and listed_links(filter, then) == [stale]
+    }
+
+    expect listed_links(`address.ip = "10.0.1.1" and port = "7"`, then).is_empty()
+    expect listed_links(`address.ip = "10.0.1.1"`, "{time_of(5)}").is_empty()
+    expect listed_nodes(`address.ip = "10.0.1.1"`, then) == [core_twice]
+    expect listed_nodes(`status = "silent"`, then) == [silent_edge]
+  })
+}
+
+test "of an address, a past map only knows the ip" {
+  with_server(() => {
+    as_of = each("{Clock.now()}", "2100-01-01T00:00:00Z")
+    for filter in [
+      `address.status = "failing"`,
+      `address.device = "core"`,
+      `address.any(^device = device)`,
+      `address.failure = null`,
+      `address.any(ip = "10.0.0.1" and last_polled_at != null)`,
+      `address.last_answered_at != null`,
+    ] {
+      for path in ["/links", "/nodes"] {
+        search = "{path}?filter={filter.percent_encode()}"
+        expect ann().get(search).status() == 200
+        expect ann().get("{search}&as_of={as_of}").status() == 400
+      }
+    }
+
+    expect ann().get("/addresses?as_of={as_of}").status() == 400
+  })
+}
+
+test "a time that can't be read is refused, and so is one before the history began" {
+  with_server(() => {
+    for path in ["/links", "/nodes"] {
+      for as_of in [
+        "2020-01-01T00:00:00Z",
+        "0000-01-01T00:00:00%2B01:00",
+        "yesterday",
+        "",
+        "2100-01-01",
+        "2100-01-01T00:00:00",
+        "9999-02-30T00:00:00Z",
+      ] {
+        expect (as_of, ann().get("{path}?as_of={as_of}").status()) == (as_of, 400)
+      }
+    }
+  })
+}
+
 // ## The beginning
 
 // The rows as they are after `others_answer`. The database's rules only let them be added together.
@@ -223,6 +312,20 @@ test "the map that an older version left is recorded once, and changes go on fro
 
     ann_unregisters()
     expect time_of(3) < time_of(4)
+  })
+}
+
+test "the first map is the one at the start, and an earlier time is told when that was" {
+  with_upgrade(() => {
+    began = time_of(1)
+    for step in [1, 2] {
+      expect listed_links(as_of: "{began}") == ["{cable} confirmed by both"]
+      expect listed_nodes(as_of: "{began}") == [core_twice, edge]
+      if step == 1 { ann_unregisters() }
+    }
+
+    refused = ann().get("/nodes?as_of={began - 1us}")
+    expect refused.status() == 400 and refused.text_at("error") == "the history began at {began}"
   })
 }
 

@@ -166,25 +166,44 @@ fn merge_again(edit tx: Tx, affected: [Text], origin: Origin) {
     stale: link.is_stale,
   })
 
-  old_links = tx.execute_all<Link>("""
+  old_links = times_of(tx.execute_all<Dated<Link>>("""
     delete from {Link.rows()} where a_device = any({affected}) or b_device = any({affected})
     returning *
-    """)
+    """))
 
-  old_nodes =
-    tx.execute_all<Node>("delete from {Node.rows()} where device = any({affected}) returning *")
+  var old_nodes = times_of(
+    tx.execute_all<Dated<Node>>(
+      "delete from {Node.rows()} where device = any({affected}) returning *"
+    )
+  )
 
   // Only part of the other devices' reports was read, so one that has a node already keeps it.
   new_nodes = not_on_map(edit tx, merged_nodes)
-  _ = tx.insert_all(Node.rows(), new_nodes)
-  _ = tx.insert_all(Link.rows(), merged_links)
-  old_ends = old_links.flat_map(link => [copy link.a_device, copy link.b_device])
-  unseen = remove_if_unseen(edit tx, old_ends)
-
-  earlier = differences.by_identity(old_nodes + unseen, old_links)
-  later = differences.by_identity(new_nodes, merged_links)
   at = history.next_time(edit tx)
-  history.record(edit tx, at, origin, differences.between(earlier, later))
+  _ = tx.insert_all(Node.rows(), dated(new_nodes, old_nodes, at))
+  _ = tx.insert_all(Link.rows(), dated(merged_links, old_links, at))
+  old_ends = old_links.keys().flat_map(link => [copy link.a_device, copy link.b_device])
+  for unseen in remove_if_unseen(edit tx, old_ends) { old_nodes[unseen.item] = unseen.since }
+
+  earlier = differences.by_identity(old_nodes.keys(), old_links.keys())
+  later = differences.by_identity(new_nodes, merged_links)
+  history.record(edit tx, at, origin, differences.between(earlier, later), item => match item {
+    :node(node) => old_nodes[node]
+    :link(link) => old_links[link]
+  })
+}
+
+// A node's or a link's row. `since` is the `at` of its last change.
+data Dated<T> { item: T, since: Moment }
+Dated<T: Row> is Row
+
+fn times_of<T: Key + Copy>(rows: [Dated<T>]) -> Map<T, Moment> {
+  Map.of(rows, row => (copy row.item, row.since))
+}
+
+// An item that's written again just as it was keeps its time.
+fn dated<T: Key + Copy>(items: [T], earlier: Map<T, Moment>, at: Moment) -> List<Dated<T>> {
+  items.map(item => Dated { item, since: earlier.get(item) else at })
 }
 
 fn not_on_map(edit tx: Tx, candidates: [Node]) -> List<Node> {
@@ -194,8 +213,8 @@ fn not_on_map(edit tx: Tx, candidates: [Node]) -> List<Node> {
 }
 
 // A device that's only known from its neighbors goes with its last link.
-fn remove_if_unseen(edit tx: Tx, candidates: [Text]) -> List<Node> {
-  tx.execute_all<Node>("""
+fn remove_if_unseen(edit tx: Tx, candidates: [Text]) -> List<Dated<Node>> {
+  tx.execute_all<Dated<Node>>("""
     delete from {Node.rows()}
     where device = any({candidates}) and status = {Status.unpolled}
       and not exists (select from {links()} where link.a_device = node.device)

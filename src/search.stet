@@ -13,6 +13,7 @@ import ./any_spelling
 import ./devices { Failure }
 import ./either_end
 import ./history { Cause, Change, Kind, Subject }
+import ./past_map { LinkAt }
 import ./saved_map { Link, Node }
 import ./topology { Reporter, State }
 import ./turns
@@ -28,12 +29,20 @@ type Paging = owned.Wanted<1000>
 
 data Search is http.Query { filter: Text = "" }
 
-fn list_links(engineer: SignedIn<Text>, search: Search, paging: Paging) -> Page<Link> {
-  filter = either_end.passes(search.parsed("links"))
-  found = db_query.build("links", filter, [], table_for).rows<Link>()
+// An empty `as_of` isn't taken for a missing one, which would pass off the present as the past.
+data When is http.Query { as_of: Text?? = none }
+
+// Returns none for the present.
+fn When.time(self) -> Moment? { past_map.parse_time((try @as_of) else "") }
+
+fn list_links(engineer: SignedIn<Text>, search: Search, when: When, paging: Paging) -> Page<Link> {
+  then = when.time()
+  filter = either_end.passes(search.parsed("links", then))
+  found = db_query.build("links", filter, [], name => table_for(name, then)).rows<LinkAt>()
 
   // db_query's own pages can't go on from a key of over 1,000 bytes once its link has gone.
   turns.as_engineer(engineer, () => {
+    if then is some(time) { past_map.check_history_reaches(time) }
     db.page<Link>(found, "a_device, a_port, b_device, b_port", paging.page())
   })
 }
@@ -41,14 +50,28 @@ fn list_links(engineer: SignedIn<Text>, search: Search, paging: Paging) -> Page<
 data NodeKey is Row { device: Text }
 
 // A node's list of addresses can't be a field of a search, so the search only picks the nodes.
-fn list_nodes(engineer: SignedIn<Text>, search: Search, paging: Paging) -> Page<Node> {
-  keys = db_query.build("nodes", search.parsed("nodes"), [], table_for).rows<NodeKey>()
-  found = saved_map.nodes().where("device in (select found.device from {keys} found)")
-  turns.as_engineer(engineer, () => db.page<Node>(found, "device", paging.page()))
+fn list_nodes(engineer: SignedIn<Text>, search: Search, when: When, paging: Paging) -> Page<Node> {
+  then = when.time()
+  filter = search.parsed("nodes", then)
+  keys = db_query.build("nodes", filter, [], name => table_for(name, then)).rows<NodeKey>()
+  found = past_map.nodes(then).where("device in (select found.device from {keys} found)")
+  turns.as_engineer(engineer, () => {
+    if then is some(time) { past_map.check_history_reaches(time) }
+    db.page<Node>(found, "device", paging.page())
+  })
 }
 
-fn list_addresses(engineer: SignedIn<Text>, search: Search, paging: Paging) -> Page<Address> {
-  query = db_query.build("addresses", search.parsed("addresses"), [], table_for)
+fn list_addresses(
+  engineer: SignedIn<Text>,
+  search: Search,
+  when: When,
+  paging: Paging,
+) -> Page<Address> {
+  if when.as_of is not none {
+    fail error.bad_request("as_of is only for /links and /nodes")
+  }
+
+  query = db_query.build("addresses", search.parsed("addresses"), [], name => table_for(name))
   turns.as_engineer(engineer, () => query.page<Address>(paging.page()))
 }
 
@@ -57,18 +80,29 @@ data ChangeKey is Row { number: Int }
 // Here too the search only picks the changes. They never alter, so they can be read afterwards.
 fn list_changes(engineer: SignedIn<Text>, search: Search, paging: Paging) -> Page<Change> {
   filter = either_end.passes(search.parsed("changes"), peer_column: "peer")
-  query = db_query.build("changes", filter, [], table_for)
+  query = db_query.build("changes", filter, [], name => table_for(name))
   turns.as_engineer(engineer, () => {
     keys = query.page<ChangeKey>(paging.page())
     Page { items: history.with_numbers(keys.items.map(key => key.number)), next: keys.next }
   })
 }
 
-fn Search.parsed(self, table: Str) -> Filter {
+fn Search.parsed(self, table: Str, then: Moment? = none) -> Filter {
   if @filter.is_blank() { return filters.everything() }
   filter = filters.parse(@filter)  // This also limits its depth.
   check_choices([table], filter)
+  if then is not none { check_past_addresses(filter) }
   any_spelling.allowed_in(filter)
+}
+
+// A past address's `device` is only there to join it to its node.
+fn check_past_addresses(filter: Filter) {
+  paths = filter.paths() else return  // db_query refuses it.
+  for path in paths {
+    if path is [.., related, field] and related.ends_with("address") and field != "ip" {
+      fail error.bad_request("with as_of, an address only has its ip")
+    }
+  }
 }
 
 // ## Fields with a few choices
@@ -120,13 +154,13 @@ fn check_choice(tables: [Text], field: filters.Name, value: Value) {
 
 // ## What a search can name
 
-fn table_for(take name: Text) -> Table {
+fn table_for(name: Str, then: Moment? = none) -> Table {
   from constants
 
   match name {
-    "links" => links_table()
-    "nodes" => nodes_table()
-    "addresses" => addresses_table()
+    "links" => links_table(then)
+    "nodes" => nodes_table(then)
+    "addresses" => if then is some(time) { past_addresses_table(time) } else { addresses_table() }
     "changes" => changes_table()
     else => panic("every relation leads to one of these tables")
   }
@@ -134,10 +168,10 @@ fn table_for(take name: Text) -> Table {
 
 data SearchedLink is Row { link: Link, a_reported: Bool, b_reported: Bool }
 
-fn links_table() -> Table {
+fn links_table(then: Moment?) -> Table {
   links: sql.Rows<SearchedLink> = """
     select *, reported_by <> {Reporter.b} as a_reported, reported_by <> {Reporter.a} as b_reported
-    from {saved_map.links()}
+    from {past_map.links(then)}
     """
 
   db_query.table(
@@ -164,9 +198,9 @@ fn links_table() -> Table {
   )
 }
 
-fn nodes_table() -> Table {
+fn nodes_table(then: Moment?) -> Table {
   db_query.table(
-    saved_map.nodes(),
+    past_map.nodes(then),
     fields: [column("device", :text), column("status", :text)],
     rule: filters.everything(),
     key: ["device"],
@@ -185,6 +219,15 @@ fn addresses_table() -> Table {
       column("last_polled_at", :time),
       column("last_answered_at", :time),
     ],
+    rule: filters.everything(),
+    key: ["ip"],
+  )
+}
+
+fn past_addresses_table(then: Moment) -> Table {
+  db_query.table(
+    past_map.addresses(then),
+    fields: [column("ip", :text), column("device", :text)],
     rule: filters.everything(),
     key: ["ip"],
   )

@@ -1,0 +1,73 @@
+// The map as it was. Whatever was on it at some time is either still there, unchanged, or is the
+// `before` of a later change. So reading it takes work for each of its items, and not for each
+// change in the history.
+import error
+import sql { Row }
+import time { Timestamp }
+import ./history
+import ./saved_map { Link, Node }
+
+// Reads a request's `as_of`.
+pub fn parse_time(as_of: Str) -> Moment {
+  parsed = Timestamp.parse(as_of) catch e {
+    // Its offset took it into the year 10000, which is as much the future as the end of 9999.
+    if e is :too_large and as_of.starts_with("9999") { return Moment.from_ms(time.max_millis) }
+    fail error.bad_request(
+      "as_of is a time such as 2027-01-06T18:00:00Z, with %2B for a + in a URL"
+    )
+  }
+
+  parsed.moment()
+}
+
+pub fn check_history_reaches(then: Moment) {
+  began_at = history.began_at()
+  if then < began_at { fail error.bad_request("the history began at {began_at}") }
+}
+
+// ## The rows at a time, or for none, as they are now
+
+pub data NodeAt is Row { node: Node }
+pub data LinkAt is Row { link: Link }
+
+pub fn nodes(as_of: Moment?) -> sql.Rows<NodeAt> {
+  then = as_of else return "select device, status, addresses from {saved_map.nodes()}"
+
+  // `lasted` says the same as the comparisons, but their index also finds just one device's node.
+  """
+    select device, status, addresses from {saved_map.nodes()} where since <= {then}
+    union all
+    select a_device, old_status, old_addresses from {history.changes()}
+    where subject = 'node' and lasted @> {then}::timestamptz and since <= {then} and {then} < at
+      and old_status is not null and old_addresses is not null
+    """
+}
+
+pub fn links(as_of: Moment?) -> sql.Rows<LinkAt> {
+  then = as_of else return """
+    select a_device, a_port, b_device, b_port, state, reported_by, stale from {saved_map.links()}
+    """
+
+  // Without `offset 0`, Postgres may get a page's order by reading the whole history by device.
+  """
+    select a_device, a_port, b_device, b_port, state, reported_by, stale from {saved_map.links()}
+    where since <= {then}
+    union all
+    select * from (
+      select a_device, a_port, b_device, b_port, old_state, old_reported_by, old_stale
+      from {history.changes()}
+      where lasted @> {then}::timestamptz and a_port is not null and b_port is not null
+        and old_state is not null and old_reported_by is not null and old_stale is not null
+      offset 0
+    ) replaced
+    """
+}
+
+// ## Past addresses
+
+// This is all that the history knows of one.
+pub data Address is Row { ip: Text, device: Text }
+
+pub fn addresses(then: Moment) -> sql.Rows<Address> {
+  "select unnest(addresses) as ip, device from {nodes(then)}"
+}
