@@ -1,68 +1,49 @@
-// Works out what a change to the map left different. Nothing here touches the database.
-import ./saved_map { Link, Node }
+// Works out what a merge leaves different, among the nodes or among the links. Nothing here touches
+// the database.
 
-pub type Item = node(Node) | link(Link)
-
-// What an item is known by. Nodes sort first, and each kind sorts as its list does.
-pub data Identity { is_link: Bool, names: List<Text> }
-pub Identity is Ordered
-
-pub fn Item.identity(self) -> Identity {
-  match self {
-    :node(node) => Identity { is_link: false, names: [node.device] }
-    :link(link) => Identity {
-      is_link: true,
-      names: [link.a_device, link.a_port, link.b_device, link.b_port],
-    }
-  }
-}
-
-pub type Items = Map<Identity, Item>
-
-pub fn by_identity(nodes: [Node], links: [Link]) -> Items {
-  items = nodes.map(node => Item.node(node)) + links.map(link => Item.link(link))
-  Map.of(items, item => (item.identity(), copy item))
-}
+// What the map has for a node or a link. `since` is the `at` of its last change.
+pub data Dated<T> { item: T, since: Moment }
 
 // `before` or `after` is none where the item wasn't on the map.
-pub data Difference { identity: Identity, before: Item?, after: Item? }
+pub data Difference<K, T> { key: K, before: Dated<T>?, after: T? }
 
-pub fn between(earlier: Items, later: Items) -> List<Difference> {
+pub fn between<K: Key + Ordered + Copy, T: Equal + Copy>(
+  saved: Map<K, Dated<T>>,
+  merged: Map<K, T>,
+) -> List<Difference<K, T>> {
   // There's one for each item that's different, and no other.
-  claim every identity: Identity {
-    (any it in result { it.identity == identity }) == (earlier.get(identity) != later.get(identity))
+  claim every key: K {
+    (any it in result { it.key == key }) == (saved.get(key)?.item != merged.get(key))
   }
 
   claim every it in result {
-    it.before == earlier.get(it.identity) and it.after == later.get(it.identity)
+    it.before == saved.get(it.key) and it.after == merged.get(it.key)
   }
 
   // They're in order, so no item has two.
-  claim result.strictly_sorted((x, y) => x.identity < y.identity)
+  claim result.strictly_sorted((x, y) => x.key < y.key)
 
-  differing(earlier, later).map(identity => Difference {
-    identity,
-    before: earlier.get(identity),
-    after: later.get(identity),
-  })
+  differing(saved, merged)
+    .map(key => Difference { key, before: saved.get(key), after: merged.get(key) })
 }
 
-fn differing(earlier: Items, later: Items) -> List<Identity> {
+fn differing<K: Key + Ordered + Copy, T: Equal + Copy>(
+  saved: Map<K, Dated<T>>,
+  merged: Map<K, T>,
+) -> List<K> {
   claim result.strictly_sorted((x, y) => x < y)
-  claim every identity: Identity {
-    result.has(identity) == (earlier.get(identity) != later.get(identity))
+  claim every key: K { result.has(key) == (saved.get(key)?.item != merged.get(key)) }
+
+  var keys = List<K>()
+  for key, was in saved {
+    if merged.get(key) != was.item { keys.push(key) }
   }
 
-  var found = List<Identity>()
-  for identity, item in earlier {
-    if later.get(identity) != item { found.push(identity) }
+  for key, _ in merged {
+    if not saved.has(key) { keys.push(key) }
   }
 
-  for identity, _ in later {
-    if not earlier.has(identity) { found.push(identity) }
-  }
-
-  found.sort()
-  found.dedup()
-  found
+  keys.sort()
+  keys.dedup()
+  keys
 }

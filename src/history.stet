@@ -4,9 +4,9 @@ import sql { Row }
 import server/db { Tx }
 import server/row
 import server/tables
-import ./differences { Difference, Item }
+import ./differences { Difference }
 import ./saved_map { Link, Node }
-import ./topology { Reporter, State, Status }
+import ./topology { Cable, Reporter, State, Status }
 
 pub type Subject = node | link
 pub Subject is Json, Row
@@ -68,21 +68,19 @@ pub fn next_time(edit tx: Tx) -> Moment {
     """))
 }
 
-// The database numbers them in this order. `since` is asked when each `before` came about.
+pub type NodeDifference = Difference<Text, topology.Node>
+pub type LinkDifference = Difference<Cable, topology.Link>
+
+// The database numbers them in the order that they're given, with the nodes first.
 pub fn record(
   edit tx: Tx,
   at: Moment,
   origin: Origin,
-  found: [Difference],
-  since: fn(Item) -> Moment,
+  nodes: [NodeDifference],
+  links: [LinkDifference],
 ) {
-  _ = tx.insert_all(
-    Changes.rows(),
-    found.map(difference => Saved {
-      ..to_saved(at, origin, difference),
-      since: difference.before.map(item => since(item)),
-    }),
-  )
+  rows = nodes.map(it => of_node(at, origin, it)) + links.map(it => of_link(at, origin, it))
+  _ = tx.insert_all(Changes.rows(), rows)
 }
 
 table kind_of(was_on_map: Bool, is_on_map: Bool) -> Kind {
@@ -91,45 +89,42 @@ table kind_of(was_on_map: Bool, is_on_map: Bool) -> Kind {
   true  | false => :removed
 }
 
-fn to_saved(at: Moment, origin: Origin, difference: Difference) -> Saved {
-  (before, after) = (difference.before, difference.after)
-  kind = kind_of(before is not none, after is not none)
-  var saved = match after else before else panic("an item that differs is on one side at least") {
-    :node(node) => Saved {
-      at,
-      origin,
-      subject: :node,
-      kind,
-      a_device: node.device,
-      b_device: node.device,
-    }
-    :link(link) => Saved {
-      at,
-      origin,
-      subject: :link,
-      kind,
-      a_device: link.a_device,
-      a_port: link.a_port,
-      b_device: link.b_device,
-      b_port: link.b_port,
-    }
+fn of_node(at: Moment, origin: Origin, found: NodeDifference) -> Saved {
+  (before, after) = (found.before, found.after)
+  Saved {
+    at,
+    origin,
+    subject: :node,
+    kind: kind_of(before is not none, after is not none),
+    a_device: found.key,
+    b_device: found.key,
+    old_status: before?.item.status,
+    old_addresses: before?.item.addresses,
+    status: after?.status,
+    addresses: after?.addresses,
+    since: before?.since,
   }
+}
 
-  match before {
-    some(:node(node)) => (saved.old_status, saved.old_addresses) = (node.status, node.addresses)
-    some(:link(link)) => (saved.old_state, saved.old_reported_by, saved.old_stale) =
-      (link.state, link.reported_by, link.stale)
-    none => {}
+fn of_link(at: Moment, origin: Origin, found: LinkDifference) -> Saved {
+  (before, after) = (found.before, found.after)
+  Saved {
+    at,
+    origin,
+    subject: :link,
+    kind: kind_of(before is not none, after is not none),
+    a_device: found.key.a.device,
+    a_port: found.key.a.port,
+    b_device: found.key.b.device,
+    b_port: found.key.b.port,
+    old_state: before?.item.state,
+    old_reported_by: before?.item.reported_by,
+    old_stale: before?.item.is_stale,
+    state: after?.state,
+    reported_by: after?.reported_by,
+    stale: after?.is_stale,
+    since: before?.since,
   }
-
-  match after {
-    some(:node(node)) => (saved.status, saved.addresses) = (node.status, node.addresses)
-    some(:link(link)) =>
-      (saved.state, saved.reported_by, saved.stale) = (link.state, link.reported_by, link.stale)
-    none => {}
-  }
-
-  saved
 }
 
 // ## Reading
@@ -157,35 +152,28 @@ pub fn with_numbers(numbers: [Int]) -> List<Change> {
       at: found.saved.at,
       subject: found.saved.subject,
       kind: found.saved.kind,
-      before: found.saved.before().map(item => as_listed(item)),
-      after: found.saved.after().map(item => as_listed(item)),
+      before: found.saved.before(),
+      after: found.saved.after(),
       cause: found.saved.origin.cause,
       ip: found.saved.origin.ip,
       engineer: found.saved.origin.engineer,
     })
 }
 
-fn as_listed(item: Item) -> json.RawJson {
-  match item {
-    :node(node) => json.encode_raw(node)
-    :link(link) => json.encode_raw(link)
-  }
-}
-
-fn Saved.before(self) -> Item? {
+fn Saved.before(self) -> json.RawJson? {
   @node(@old_status, @old_addresses) else @link(@old_state, @old_reported_by, @old_stale)
 }
 
-fn Saved.after(self) -> Item? {
+fn Saved.after(self) -> json.RawJson? {
   @node(@status, @addresses) else @link(@state, @reported_by, @stale)
 }
 
-fn Saved.node(self, status: Status?, addresses: List<Text>?) -> Item? {
-  :node(Node { device: @a_device, status: try status, addresses: try addresses })
+fn Saved.node(self, status: Status?, addresses: List<Text>?) -> json.RawJson? {
+  json.encode_raw(Node { device: @a_device, status: try status, addresses: try addresses })
 }
 
-fn Saved.link(self, state: State?, reported_by: Reporter?, stale: Bool?) -> Item? {
-  :link(Link {
+fn Saved.link(self, state: State?, reported_by: Reporter?, stale: Bool?) -> json.RawJson? {
+  json.encode_raw(Link {
     a_device: @a_device,
     a_port: try @a_port,
     b_device: @b_device,

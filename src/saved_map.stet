@@ -6,11 +6,11 @@ import sql { Row }
 import server/db { Tx }
 import server/tables
 import ./devices { Outcome }
-import ./differences
-import ./history { Origin }
+import ./differences { Dated }
+import ./history { LinkDifference, NodeDifference, Origin }
 import ./partial_merge
 import ./reports
-import ./topology { Report, Reporter, State, Status }
+import ./topology { Cable, End, Report, Reporter, State, Status }
 
 pub data Node is Json, Row { device: Text, status: Status, addresses: List<Text> }
 Node is tables.Shared { name = "node" }
@@ -149,76 +149,115 @@ fn lock_map(edit tx: Tx) {
   _ = tx.one<Text>("select pg_advisory_xact_lock(hashtext(current_schema() || '.map'))::text")
 }
 
-// Rewrites these devices' nodes, and every link that ends at one of them. partial_merge.stet proves
-// that these steps give what a merge of all the reports would, so change the two together.
+// Brings these devices' nodes up to date, and every link that ends at one of them. It writes just
+// the differences, and records the same ones. partial_merge.stet proves that these steps give what
+// a merge of all the reports would, so change the two together.
 fn merge_again(edit tx: Tx, affected: [Text], origin: Origin) {
   relevant = reports.about(edit tx, affected)
-  merged_nodes = topology.merge_nodes(relevant)
-    .map((device, node) => Node { device, status: node.status, addresses: node.addresses })
-
-  merged_links = topology.merge_links(relevant).map((cable, link) => Link {
-    a_device: cable.a.device,
-    a_port: cable.a.port,
-    b_device: cable.b.device,
-    b_port: cable.b.port,
-    state: link.state,
-    reported_by: link.reported_by,
-    stale: link.is_stale,
-  })
-
-  old_links = times_of(tx.execute_all<Dated<Link>>("""
-    delete from {Link.rows()} where a_device = any({affected}) or b_device = any({affected})
-    returning *
-    """))
-
-  var old_nodes = times_of(
-    tx.execute_all<Dated<Node>>(
-      "delete from {Node.rows()} where device = any({affected}) returning *"
-    )
-  )
+  links = differences.between(links_at(edit tx, affected), topology.merge_links(relevant))
 
   // Only part of the other devices' reports was read, so one that has a node already keeps it.
-  new_nodes = not_on_map(edit tx, merged_nodes)
+  var merged_nodes = topology.merge_nodes(relevant)
+  kept = on_map(edit tx, merged_nodes.keys().filter(device => not affected.has(device)))
+  merged_nodes.retain((device, _) => not kept.has(device))
+  nodes = differences.between(nodes_of(edit tx, affected), merged_nodes)
+
+  // A link's ends have to be nodes at every step.
   at = history.next_time(edit tx)
-  _ = tx.insert_all(Node.rows(), dated(new_nodes, old_nodes, at))
-  _ = tx.insert_all(Link.rows(), dated(merged_links, old_links, at))
-  old_ends = old_links.keys().flat_map(link => [copy link.a_device, copy link.b_device])
-  for unseen in remove_if_unseen(edit tx, old_ends) { old_nodes[unseen.item] = unseen.since }
+  old_cables = links.filter(it => it.before is not none).map(it => copy it.key)
+  remove_links(edit tx, old_cables)
+  write_nodes(edit tx, nodes, at)
+  add_links(edit tx, links, at)
+  unseen =
+    remove_if_unseen(edit tx, old_cables.flat_map(it => [copy it.a.device, copy it.b.device]))
 
-  earlier = differences.by_identity(old_nodes.keys(), old_links.keys())
-  later = differences.by_identity(new_nodes, merged_links)
-  history.record(edit tx, at, origin, differences.between(earlier, later), item => match item {
-    :node(node) => old_nodes[node]
-    :link(link) => old_links[link]
-  })
+  history.record(edit tx, at, origin, (nodes + unseen).sorted_by(it => it.key[..]), links)
 }
 
-// A node's or a link's row. `since` is the `at` of its last change.
-data Dated<T> { item: T, since: Moment }
-Dated<T: Row> is Row
+// ## Nodes
 
-fn times_of<T: Key + Copy>(rows: [Dated<T>]) -> Map<T, Moment> {
-  Map.of(rows, row => (copy row.item, row.since))
+data NodeRow is Row { node: Node, since: Moment }
+
+fn NodeRow.dated(self) -> Dated<topology.Node> {
+  Dated { item: topology.Node { addresses: @node.addresses, status: @node.status }, since: @since }
 }
 
-// An item that's written again just as it was keeps its time.
-fn dated<T: Key + Copy>(items: [T], earlier: Map<T, Moment>, at: Moment) -> List<Dated<T>> {
-  items.map(item => Dated { item, since: earlier.get(item) else at })
+fn nodes_of(edit tx: Tx, devices: [Text]) -> Map<Text, Dated<topology.Node>> {
+  rows = tx.all<NodeRow>("select * from {Node.rows()} where device = any({devices})")
+  Map.of(rows, row => (copy row.node.device, row.dated()))
 }
 
-fn not_on_map(edit tx: Tx, candidates: [Node]) -> List<Node> {
-  devices = candidates.map(node => copy node.device)
-  on_map = Set.of(tx.all<Text>("select device from {nodes()} where device = any({devices})"))
-  candidates.filter(node => not on_map.has(node.device))
+fn on_map(edit tx: Tx, devices: [Text]) -> Set<Text> {
+  Set.of(tx.all<Text>("select device from {Node.rows()} where device = any({devices})"))
+}
+
+fn write_nodes(edit tx: Tx, found: [NodeDifference], at: Moment) {
+  removed = found.filter(it => it.after is none).map(it => copy it.key)
+  tx.execute("delete from {Node.rows()} where device = any({removed})")
+
+  rows = found.filter_map(it => it.after.map(node => NodeRow {
+    node: Node { device: it.key, status: node.status, addresses: node.addresses },
+    since: at,
+  }))
+
+  _ = tx.insert_all(Node.rows(), rows, on_conflict: """
+    (device) do update
+    set status = excluded.status, addresses = excluded.addresses, since = excluded.since
+    """)
 }
 
 // A device that's only known from its neighbors goes with its last link.
-fn remove_if_unseen(edit tx: Tx, candidates: [Text]) -> List<Dated<Node>> {
-  tx.execute_all<Dated<Node>>("""
+fn remove_if_unseen(edit tx: Tx, candidates: [Text]) -> List<NodeDifference> {
+  removed = tx.execute_all<NodeRow>("""
     delete from {Node.rows()}
     where device = any({candidates}) and status = {Status.unpolled}
       and not exists (select from {links()} where link.a_device = node.device)
       and not exists (select from {links()} where link.b_device = node.device)
     returning *
     """)
+
+  removed.map(row => NodeDifference { key: row.node.device, before: row.dated(), after: none })
+}
+
+// ## Links
+
+data LinkRow is Row { link: Link, since: Moment }
+
+fn links_at(edit tx: Tx, devices: [Text]) -> Map<Cable, Dated<topology.Link>> {
+  rows = tx.all<LinkRow>("""
+    select * from {Link.rows()} where a_device = any({devices}) or b_device = any({devices})
+    """)
+
+  Map.of(rows, row => {
+    link = row.link
+    a = End { device: link.a_device, port: link.a_port }
+    b = End { device: link.b_device, port: link.b_port }
+    item = topology.Link { state: link.state, reported_by: link.reported_by, is_stale: link.stale }
+    (Cable { a, b }, Dated { item, since: row.since })
+  })
+}
+
+fn remove_links(edit tx: Tx, cables: [Cable]) {
+  tx.execute("""
+    delete from {Link.rows()} where (a_device, a_port, b_device, b_port) in (select * from unnest(
+      {cables.map(it => copy it.a.device)}::text[], {cables.map(it => copy it.a.port)}::text[],
+      {cables.map(it => copy it.b.device)}::text[], {cables.map(it => copy it.b.port)}::text[]))
+    """)
+}
+
+fn add_links(edit tx: Tx, found: [LinkDifference], at: Moment) {
+  rows = found.filter_map(it => it.after.map(link => LinkRow {
+    link: Link {
+      a_device: it.key.a.device,
+      a_port: it.key.a.port,
+      b_device: it.key.b.device,
+      b_port: it.key.b.port,
+      state: link.state,
+      reported_by: link.reported_by,
+      stale: link.is_stale,
+    },
+    since: at,
+  }))
+
+  _ = tx.insert_all(Link.rows(), rows)
 }

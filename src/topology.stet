@@ -17,6 +17,7 @@ pub data Report { address: Text, device: Text, neighbors: List<Neighbor>, is_sta
 
 // A link's two ends. `a` is the lesser, so that it's the same whichever end reports it.
 pub data Cable { a: End, b: End }
+pub Cable is Ordered
 
 pub type State = confirmed | one_sided
 pub State is Json, Row
