@@ -45,13 +45,16 @@ def search(path, text="", **more):
     return call(f"{path}?{urllib.parse.urlencode({'filter': text, **more})}")
 
 
-def count(path, text=""):
-    page = search(path, text)
-    total = len(page["items"])
+def every(path, text="", **more):
+    page = search(path, text, **more)
+    yield from page["items"]
     while "next" in page:
-        page = search(path, text, after=page["next"])
-        total += len(page["items"])
-    return total
+        page = search(path, text, after=page["next"], **more)
+        yield from page["items"]
+
+
+def count(path, text="", **more):
+    return sum(1 for _ in every(path, text, **more))
 
 
 def wait_until(what, condition):
