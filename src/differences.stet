@@ -36,10 +36,20 @@ fn differing<K: Key + Ordered + Copy, T: Equal + Copy>(
 
   var keys = List<K>()
   for key, was in saved {
+    invariant every it: K {
+      keys.has(it)
+        == (saved.has(it) and not _rest.has(it) and saved.get(it)?.item != merged.get(it))
+    }
+
     if merged.get(key) != was.item { keys.push(key) }
   }
 
   for key, _ in merged {
+    invariant every it: K {
+      keys.has(it)
+        == ((saved.has(it) or not _rest.has(it)) and saved.get(it)?.item != merged.get(it))
+    }
+
     if not saved.has(key) { keys.push(key) }
   }
 

@@ -11,6 +11,7 @@ import server/http
 import ./addresses
 import ./database
 import ./devices { Devices }
+import ./history
 import ./reports
 import ./saved_map
 import ./search
@@ -27,6 +28,7 @@ claim never uses reports.save except [saved_map.record_poll]
 claim never uses reports.set_stale except [saved_map.record_poll]
 claim never uses reports.remove except [saved_map.record_poll, saved_map.forget_address]
 claim never uses saved_map.merge_again except [saved_map.record_poll, saved_map.forget_address]
+claim never uses history.record except [saved_map.merge_again]
 
 fn poll_interval() -> Duration {
   interval = settings.duration("POLL_INTERVAL") else 1m

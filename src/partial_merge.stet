@@ -104,8 +104,8 @@ pub spec fn is_an_end(cable: Cable, device: Text) -> Bool {
 }
 
 // The devices' nodes are replaced with the part's, and its other nodes are added where there's
-// none. Then a node goes if it's unpolled, was an end of a link that has changed or gone, and has
-// no link left. That gives the whole merge's nodes.
+// none. Then a node goes if it's unpolled, was an end of a replaced link, and has no link left.
+// That gives the whole merge's nodes.
 pub proof fn nodes_equal_whole_merge(
   earlier: [Report],
   later: [Report],
@@ -119,8 +119,8 @@ pub proof fn nodes_equal_whole_merge(
   spec written = if kept is none { merge_nodes(part).get(device) } else { kept }
   spec goes = written is some(node)
     and node.status is :unpolled
-    and (any cable, was in merge_links(earlier) {
-      ends_at(cable, devices) and is_an_end(cable, device) and merge_links(part).get(cable) != was
+    and (any cable, _ in merge_links(earlier) {
+      ends_at(cable, devices) and is_an_end(cable, device)
     })
     and not (any cable, _ in merge_links(later) { is_an_end(cable, device) })
   claim merge_nodes(later).get(device) == if goes { none } else { written }
@@ -134,6 +134,23 @@ pub proof fn nodes_equal_whole_merge(
     prove answers_alike(earlier, later, device)
     if not has_answered(later, device) { same_node(part, later, device) }
   }
+}
+
+// It's enough to look at the ends of the links that differ. A replaced link that's the same in the
+// part is still on the map, so neither of its ends goes.
+pub proof fn same_link_stays(
+  earlier: [Report],
+  later: [Report],
+  part: [Report],
+  devices: [Text],
+  cable: Cable,
+) {
+  require differ_only_at(earlier, later, devices), is_part_about(part, later, devices)
+  claim if merge_links(earlier).get(cable) is some(was) and merge_links(part).get(cable) == was {
+    merge_links(later).has(cable)
+  }
+
+  links_equal_whole_merge(earlier, later, part, devices)
 }
 
 spec fn answers_alike(one: [Report], other: [Report], device: Text) -> Bool {

@@ -91,6 +91,15 @@ pub fn record_poll(edit tx: Tx, address: Str, outcome: Outcome) {
     after reports.remove returned _ { merge_again returned _ }
   }
 
+  // Its changes are put down to this address, and to a failure just when it failed.
+  claim before merge_again(_, _, origin) {
+    origin.ip == address
+      and origin.engineer is none
+      and if outcome is :failed(_) { origin.cause is :failure } else { origin.cause is :answer }
+  }
+
+  claim merge_again.calls.size <= 1
+
   earlier = reports.of_address(edit tx, address)
   report = match outcome {
     :answered(answer) => copy answer
@@ -137,6 +146,12 @@ pub fn forget_address(edit tx: Tx, address: Str, engineer: Str) {
     after reports.remove returned _ { merge_again returned _ }
   }
 
+  claim before merge_again(_, _, origin) {
+    origin.cause is :unregistered and origin.ip == address and origin.engineer == engineer
+  }
+
+  claim merge_again.calls.size <= 1
+
   report = reports.of_address(edit tx, address) else return
   lock_map(edit tx)
   reports.remove(edit tx, address)
@@ -153,6 +168,25 @@ fn lock_map(edit tx: Tx) {
 // the differences, and records the same ones. partial_merge.stet proves that these steps give what
 // a merge of all the reports would, so change the two together.
 fn merge_again(edit tx: Tx, affected: [Text], origin: Origin) {
+  // It ends by recording its changes once, with its origin and the time that it took for them.
+  claim history.record.calls.size <= 1
+  claim if succeeds { history.record returned _ }
+  claim before history.record(_, time, from, _, _) {
+    from == origin and last history.next_time returned taken and taken == time
+  }
+
+  // What's recorded is what was written, with that same time.
+  claim before history.record(_, time, _, _, recorded) {
+    last add_links(_, written, since) returned _ and written == recorded and since == time
+  }
+
+  claim before history.record(_, time, _, recorded, _) {
+    last write_nodes(_, written, since) returned _
+      and last remove_if_unseen returned removed
+      and since == time
+      and is_permutation(recorded, written + removed)
+  }
+
   relevant = reports.about(edit tx, affected)
   links = differences.between(links_at(edit tx, affected), topology.merge_links(relevant))
 

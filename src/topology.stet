@@ -306,6 +306,43 @@ pub proof fn failed_polls_keep_links(earlier: [Report], later: [Report]) {
   }
 }
 
+// Nor do they add or remove a node, or change anything of one but to make it silent.
+pub proof fn failed_polls_keep_nodes(earlier: [Report], later: [Report], device: Text) {
+  require only_polls_failed(earlier, later)
+  claim merge_nodes(later).has(device) == merge_nodes(earlier).has(device)
+  claim if merge_nodes(earlier).get(device) is some(was)
+      and merge_nodes(later).get(device) is some(node) {
+    node.addresses == was.addresses
+      and (node.status == was.status or was.status is :answering and node.status is :silent)
+  }
+
+  prove every address: Text {
+    has_address(later, device, address) == has_address(earlier, device, address)
+  }
+
+  prove has_answered(later, device) == has_answered(earlier, device)
+  prove is_seen(later, device) == is_seen(earlier, device)
+  prove if still_answers(later, device) { still_answers(earlier, device) }
+
+  same_addresses(earlier, later, device)
+}
+
+proof fn same_addresses(one: [Report], other: [Report], device: Text) {
+  require every address: Text {
+    has_address(one, device, address) == has_address(other, device, address)
+  }
+
+  claim if merge_nodes(one).get(device) is some(first)
+      and merge_nodes(other).get(device) is some(second) {
+    first.addresses == second.addresses
+  }
+
+  if merge_nodes(one).get(device) is some(first)
+      and merge_nodes(other).get(device) is some(second) {
+    one_listing(first.addresses, second.addresses)
+  }
+}
+
 // Once all of a device's addresses have failed, none of the links that it reported looks current.
 pub proof fn silence_shows_on_links(reports: [Report], device: Text) {
   require every report in reports {
