@@ -216,5 +216,16 @@ pub Migrations is db.Schema {
           from link, history order by a_device, a_port, b_device, b_port
         """,
     ),
+    db.step(
+      "failure_only_marks",
+      """
+        alter table change add constraint failure_only_marks check (cause <> 'failure' or (
+          old_status = 'answering' and status = 'silent' and addresses = old_addresses
+          or stale and not old_stale and state = old_state and reported_by = old_reported_by
+        ) is true)
+        """,
+    ),
+    db_rules.on_update("change_never_alters", "change", "false"),
+    db_rules.on_delete("change_is_kept", "change", "false"),
   ]
 }

@@ -146,3 +146,37 @@ test "a link's state agrees with who reports it, and its ends are nodes and in o
     expect_refused("lesser_end_first", ["update link set a_device = b_device, b_device = a_device"])
   })
 }
+
+test "a change can't be altered or removed" {
+  with_network(() => {
+    expect_refused("change_never_alters", ["update change set engineer = 'bob' where number = 1"])
+    expect_refused("change_is_kept", ["delete from change where number = 1"])
+  })
+}
+
+test "a failure can't be recorded as doing more than make a link stale or a node silent" {
+  with_network(() => {
+    mistakes: [Sql] = [
+      "null, null, null, null, null, 'silent', array['1'], null, null, null",
+      "'answering', array['1'], null, null, null, null, null, null, null, null",
+      "'silent', array['1'], null, null, null, 'answering', array['1'], null, null, null",
+      "'answering', array['1', '2'], null, null, null, 'silent', array['1'], null, null, null",
+      "null, null, null, null, null, null, null, 'one_sided', 'a', true",
+      "null, null, 'one_sided', 'a', false, null, null, null, null, null",
+      "null, null, 'one_sided', 'a', true, null, null, 'one_sided', 'a', false",
+      "null, null, 'one_sided', 'a', false, null, null, 'one_sided', 'b', true",
+      "null, null, 'confirmed', 'both', false, null, null, 'one_sided', 'a', true",
+    ]
+
+    for mistake in mistakes {
+      expect_refused("failure_only_marks", [
+        """
+          insert into change (at, cause, subject, kind, a_device, b_device,
+            old_status, old_addresses, old_state, old_reported_by, old_stale,
+            status, addresses, state, reported_by, stale)
+          values (now(), 'failure', '', '', 'x', 'y', {mistake})
+          """,
+      ])
+    }
+  })
+}
