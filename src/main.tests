@@ -8,6 +8,7 @@ import ./helpers {
   FakeSimulator, ann, listed_links, listed_nodes, register, wait_for_first_polls,
   wait_for_next_polls, with_server,
 }
+import ./replay { Replay, expect_history_gives_map }
 
 with scenarios, Peers = FakeSimulator {}
 
@@ -113,7 +114,7 @@ fn Change.slot(self) -> Int? {
 
 fn compare_with_model(rounds: [Round]) {
   with_server(() => {
-    var model = Model {}
+    var model = Model {}, replay = Replay {}
     for round in rounds {
       var changed = Set<Int>()
       for change in round {
@@ -127,11 +128,14 @@ fn compare_with_model(rounds: [Round]) {
       wait_for_next_polls()
       expect listed_links() == model.links()
       expect listed_nodes() == Device.all.filter_map(device => model.node(device))
+      replay.expect_whole()
     }
+
+    replay.expect_past_maps()
   })
 }
 
-test "the map agrees with a plain model after each round of polls" (rounds: Rounds) {
+test "the map and its history agree with a plain model after each round of polls" (rounds: Rounds) {
   set_time_limit(5m)
   compare_with_model(rounds)
 }
@@ -154,7 +158,7 @@ fn random_change(edit rng: random.Rng) -> Change {
 }
 
 // A scene is slow, so few generated histories are tried, and those are short.
-test "the map agrees with a plain model through a long history" {
+test "the map and its history agree with a plain model through a long history" {
   set_time_limit(5m)
   var rng = random.new(each(1, 2, 3)), rounds = List<Round>()
   for _ in 0..40 {
@@ -189,6 +193,7 @@ test "answers that are saved at the same time make the same map in any order" {
     })
 
     expect becomes_true(2s, () => listed_links() == wired_links and listed_nodes() == wired_nodes)
+    expect_history_gives_map()
   })
 }
 
@@ -206,6 +211,7 @@ test "addresses that are unregistered while others are polled leave nothing behi
     wait_for_first_polls()
     expect listed_links() == ["y:q z:p one_sided by b"]
     expect listed_nodes() == ["y unpolled at []", "z answering at [10.0.0.4]"]
+    expect_history_gives_map()
   })
 }
 
@@ -220,6 +226,7 @@ test "whatever fails during a poll, no link is lost, and the map recovers" {
 
     expect listed_links().map(link => copy link[..7]) == ["x:p y:p", "y:q z:p"]
     expect becomes_true(2m, () => listed_links() == wired_links and listed_nodes() == wired_nodes)
+    expect_history_gives_map()
   })
 }
 
@@ -244,6 +251,7 @@ test "two copies that save answers at the same time make one map" {
     })
 
     expect becomes_true(2s, () => listed_links() == wired_links and listed_nodes() == wired_nodes)
+    expect_history_gives_map()
     for path in ["/links", "/nodes"] { expect other_copy().get(path).body == ann().get(path).body }
     expect since.outgoing_calls("GET").size == 4  // No address was polled by both.
   })
@@ -261,6 +269,49 @@ test "a link goes when two copies unregister its two ends at once" {
 
     expect statuses == [204, 204]
     expect listed_links().is_empty() and listed_nodes().is_empty()
+    expect_history_gives_map()
+  })
+}
+
+test "a script that follows the changes misses none, while two copies make them at once" {
+  with_server(() => {
+    start_other_copy()
+    wire_network()
+    _ = register(ip(1))
+    wait_for_first_polls()
+    var replay = Replay {}
+    simulate(only: [], () => {
+      _ = tasks.all(
+        () => for n in 0..30 {
+          replay.catch_up(either_copy(n))
+          wait(20ms)
+        },
+        () => tasks.map_index(3, i => register(ip(i + 2), either_copy(i))),
+        () => other_copy().delete("/addresses/{ip(1)}"),
+      )
+    })
+
+    expect becomes_true(2s, () => listed_links() == wired_links)
+    wait_for_first_polls()
+    replay.expect_whole()
+    replay.expect_past_maps()
+  })
+}
+
+test "whatever fails while an address is unregistered, the history still gives the map" {
+  set_time_limit(15m)
+  with_server(() => {
+    wire_network()
+    _ = register(ip(3))
+    wait_for_first_polls()
+    var replay = Replay {}
+    replay.catch_up()
+    simulate(() => { _ = ann().delete("/addresses/{ip(3)}") })
+
+    // This also waits for a removal that's still under way.
+    expect becomes_true(2m, () => ann().delete("/addresses/{ip(3)}").end is :status(404))
+    replay.expect_whole()
+    expect replay.items.is_empty()
   })
 }
 
