@@ -198,8 +198,11 @@ pub Migrations is db.Schema {
           lasted tstzrange generated always as
             (case when since is not null then tstzrange(since, at) end) stored);
         create index change_by_time on change (at);
-        create index change_by_lasted on change using gist (lasted) where lasted is not null;
-        create index change_by_a_device on change (a_device, subject, at, since);
+        create index replaced_link on change using gist (lasted)
+          where subject = 'link' and lasted is not null;
+        create index replaced_node on change (a_device, upper(lasted), since)
+          where subject = 'node' and since is not null;
+        create index change_by_a_device on change (a_device);
         create index change_by_b_device on change (b_device)
         """,
     ).block_rollback(),

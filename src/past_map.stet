@@ -1,6 +1,5 @@
 // The map as it was. Whatever was on it at some time is either still there, unchanged, or is the
-// `before` of a later change. So reading it takes work for each of its items, and not for each
-// change in the history.
+// `before` of a later change. So nothing has to be replayed.
 import error
 import sql { Row }
 import time { Timestamp }
@@ -33,13 +32,16 @@ pub data LinkAt is Row { link: Link }
 pub fn nodes(as_of: Moment?) -> sql.Rows<NodeAt> {
   then = as_of else return "select device, status, addresses from {saved_map.nodes()}"
 
-  // `lasted` says the same as the comparisons, but their index also finds just one device's node.
+  // A link search may read this once for each link. So no index but `replaced_node` may fit, or
+  // with old statistics Postgres would pick one that doesn't go by device. The upper bound leaves
+  // out nothing, but has Postgres read all of that index and not the table when it needs every
+  // node.
   """
     select device, status, addresses from {saved_map.nodes()} where since <= {then}
     union all
     select a_device, old_status, old_addresses from {history.changes()}
-    where subject = 'node' and lasted @> {then}::timestamptz and since <= {then} and {then} < at
-      and old_status is not null and old_addresses is not null
+    where subject = 'node' and old_status is not null and old_addresses is not null
+      and since <= {then} and upper(lasted) > {then} and upper(lasted) < 'infinity'
     """
 }
 
@@ -56,8 +58,9 @@ pub fn links(as_of: Moment?) -> sql.Rows<LinkAt> {
     select * from (
       select a_device, a_port, b_device, b_port, old_state, old_reported_by, old_stale
       from {history.changes()}
-      where lasted @> {then}::timestamptz and a_port is not null and b_port is not null
+      where subject = 'link' and a_port is not null and b_port is not null
         and old_state is not null and old_reported_by is not null and old_stale is not null
+        and lasted @> {then}::timestamptz
       offset 0
     ) replaced
     """

@@ -1,4 +1,4 @@
-"""What the scripts that run one copy of the built mapper share."""
+"""What the scripts that run the built mapper share."""
 import contextlib, hashlib, http.server, json, os, subprocess, threading, time, urllib.parse, urllib.request
 
 TOKEN = "a-token-for-this-script"
@@ -70,9 +70,9 @@ def wait_until(what, condition):
     print(f"{took:6.1f} s until {what}, and the slowest look took {slowest:.2f} s", flush=True)
 
 
-def expect_count(path, text, expected):
+def expect_count(path, text, expected, **more):
     start = time.monotonic()
-    found = count(path, text)
+    found = count(path, text, **more)
     assert found == expected, f"{path} {text}: {found}, and not {expected}"
     print(f"{time.monotonic() - start:6.2f} s for {found} of {path} {text[:60]}", flush=True)
 
@@ -84,17 +84,26 @@ def is_serving():
         return False
 
 
+def simulator_port():
+    return int(os.environ["PORT"]) + 1
+
+
+def start_copy(port, poll_interval):
+    return subprocess.Popen([os.environ["PROGRAM"]], env={
+        **os.environ,
+        "PORT": str(port),
+        "ENGINEER_TOKENS": f"ann:{TOKEN}",
+        "SIMULATOR_URL": f"http://127.0.0.1:{simulator_port()}",
+        "POLL_INTERVAL": poll_interval,
+    })
+
+
 @contextlib.contextmanager
 def running_mapper(poll_interval, devices=Simulator):
     http.server.ThreadingHTTPServer.request_queue_size = 256
-    simulator = http.server.ThreadingHTTPServer(("127.0.0.1", int(os.environ["PORT"]) + 1), devices)
+    simulator = http.server.ThreadingHTTPServer(("127.0.0.1", simulator_port()), devices)
     threading.Thread(target=simulator.serve_forever, daemon=True).start()
-    mapper = subprocess.Popen([os.environ["PROGRAM"]], env={
-        **os.environ,
-        "ENGINEER_TOKENS": f"ann:{TOKEN}",
-        "SIMULATOR_URL": f"http://127.0.0.1:{simulator.server_port}",
-        "POLL_INTERVAL": poll_interval,
-    })
+    mapper = start_copy(os.environ["PORT"], poll_interval)
 
     try:
         wait_until("it serves", is_serving)

@@ -1,7 +1,7 @@
 #!/usr/bin/env python3
 """Maps the largest table that a device may send, beside a network of SWITCHES 48-port switches."""
-import os
-from harness import Simulator, call, count, expect_count, longest_id, reply, running_mapper, wait_until
+import os, subprocess
+from harness import Simulator, call, count, every, expect_count, longest_id, reply, running_mapper, wait_until
 
 SWITCHES = int(os.environ.get("SWITCHES", 300))
 ROUTER_ADDRESSES = int(os.environ.get("ROUTER_ADDRESSES", 4))
@@ -36,6 +36,18 @@ with running_mapper(os.environ.get("POLL_INTERVAL", "5s")):
     expect_count("/links", 'device = "switch7" and port = "p3"', 1)
     expect_count("/links", 'address.ip = "10.0.0.7"', 48)
 
+    mapped = list(every("/changes"))[-1]
+    expect_count("/changes", 'kind = "added"', SWITCHES + 2 + link_count)
+
+    # Postgres then plans the searches of the past map below from statistics that are out of date.
+    subprocess.run(["psql", os.environ["DATABASE_URL"], "-qc", "analyze change",
+                    "-c", "alter table change set (autovacuum_enabled = false)"], check=True)
+
     replies.clear()
     wait_until("all are silent", lambda: count("/nodes", 'status != "silent"') == 0)
     expect_count("/links", 'state = "confirmed" and stale', link_count)
+    expect_count("/changes", f'number > {mapped["number"]}', SWITCHES + 2 + link_count)
+    expect_count("/changes", f'cause = "failure" and device = "{right}"', 1 + 4096)
+    expect_count("/links", 'state = "confirmed" and not stale', link_count, as_of=mapped["at"])
+    expect_count("/links", 'address.ip = "10.2.0.1"', 4096, as_of=mapped["at"])
+    expect_count("/nodes", 'status = "answering"', SWITCHES + 2, as_of=mapped["at"])
