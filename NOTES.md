@@ -87,5 +87,10 @@
   a million lines name can't be saved at all, and its address keeps its last status.
 - A hung device takes one of 64 polls for 5 seconds, so with 1,500 of them an address that answers
   may wait 3 minutes for a poll.
+- The history only has what the service does. A node or a link that's edited by hand isn't recorded.
+- With a million changes, each `node` or `address` in a search of a past map adds up to a tenth of a
+  second or so. One that names them 25 times takes about 3 seconds, where an `in (…)` is quick.
+- Each change to a node lists all of its addresses, before and after. If one device has more than a
+  few thousand, a page of its changes may need a smaller `limit`.
 - /healthz is 200 while the process serves, even if the database is down or no poll is being saved.
   Only `last_polled_at` and the log show that.

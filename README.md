@@ -1,7 +1,8 @@
 # Neighbor Table Mapper
 
 An HTTP service that polls simulated switches and routers for their neighbor tables, and merges
-them into one map of nodes and links. It keeps its data in Postgres 14 or later.
+them into one map of nodes and links. It keeps that, and a history of its changes, in Postgres 14 or
+later.
 
 ## Run it
 
@@ -53,6 +54,7 @@ A poll is `GET /devices/IP/neighbors` at the simulator, and the answer is like t
 | `DELETE /addresses/IP` | Stops polling it, and takes what only it reported off the map |
 | `GET /nodes` | Each `device`, which is a chassis id, with its `addresses` and `status` |
 | `GET /links` | Each link's ends `a` and `b`, its `state`, which end it's `reported_by`, and whether it's `stale` |
+| `GET /changes` | Every change to a node or a link, oldest first |
 
 A list takes a `filter`, and returns up to 1,000 `items`, or `limit`. If there are more, pass its
 `next` back as `after`.
@@ -70,6 +72,7 @@ address can be typed in any spelling, but a part of one has to be written as the
 | /links | `device`, `port`, `peer`, `peer_port`, `reported`, `state` (`confirmed` or `one_sided`), `stale`, `node.FIELD`, `address.FIELD` |
 | /nodes | `device`, `status` (`answering`, `silent` or `unpolled`), `address.FIELD` |
 | /addresses | `ip`, `device`, `status` (`pending`, `answering` or `failing`), `failure` (`unreachable`, `timed_out` or `bad_reply`), `last_polled_at`, `last_answered_at` |
+| /changes | `number`, `at`, `subject`, `kind`, `cause`, `ip`, `engineer`, `device`, `port`, `peer`, `peer_port`, `state`, `stale`, `status`, `old_state`, `old_stale`, `old_status` |
 
 A link search is about one end, whose other end is its `peer`, and finds the link if either end
 passes.
@@ -81,6 +84,45 @@ passes.
 | Links that a device doesn't report, though its peer does | `device = "lobby-ap" and not reported` |
 | Links that don't touch a device | `device != "lobby-ap" and peer != "lobby-ap"` |
 
+## History
+
+| A change's | |
+|-|-|
+| `number` | Positive and rising, perhaps with gaps |
+| `at` | When it was saved. The changes of one poll or unregistering share one |
+| `subject`, `kind` | `node` or `link`, and `added`, `changed` or `removed`. A moved cable is a removal and an addition |
+| `before`, `after` | The item as its own list shows it, or null where it wasn't on the map |
+| `cause` | `answer`, `failure`, `unregistered`, or `start` for what was on the map when the history began |
+| `ip`, `engineer` | The address that was polled or unregistered, and who unregistered it. Otherwise null |
+
+In a search, `state`, `stale` and `status` are the item's after the change, and the `old_` fields
+are from before it. Either end of a link may pass, and a node's change has only `device`. A field
+that a change lacks is null, which passes any `!=`. A time goes in no quotes.
+
+    changes() { api -G 127.0.0.1:8080/changes --data-urlencode "filter=$1"; }
+
+    # What changed overnight
+    changes 'at >= 2027-01-06T18:00:00+01:00 and at < 2027-01-07T08:00:00+01:00'
+
+    # Which cables stopped being confirmed, including any that went altogether
+    changes 'old_state = "confirmed" and state != "confirmed"'
+
+    # When a switch went silent
+    changes 'device = "001a.2b00.0002" and status = "silent"'
+
+To follow the map, keep asking for `number > N`, with the greatest number that you've seen. That
+gives every change once, from any copy of the service.
+
+/links and /nodes take `as_of`, an RFC 3339 time, and then list the map after every change up to and
+including that time. `node.FIELD` is then the node as it was, and `address.ip` its addresses, which
+have no other fields. This shows what was on a port yesterday:
+
+    api -G 127.0.0.1:8080/links --data-urlencode 'as_of=2027-01-06T12:00:00+01:00' \
+      --data-urlencode 'filter=device = "001a.2b00.0002" and port = "Gi0/7"'
+
+The history begins when this version first starts on a database. Stop any older copies before that,
+since they would change the map without recording it. They can't be started again afterwards.
+
 ## What's proved, and what's tested
 
 These are proved of the merge (src/topology.stet), for any reports:
@@ -90,7 +132,12 @@ These are proved of the merge (src/topology.stet), for any reports:
 - There's one link for each pair of ports that either end reports. It's confirmed if both do, and
   one-sided otherwise.
 - Marking any reports as failed removes no link, and changes nothing of one but to make it stale. A
-  link is stale just when an end that reports it does so only from failing addresses.
+  link is stale just when an end that reports it does so only from failing addresses. Nor does it
+  add or remove a node, or change anything of one but to make it silent.
+
+This is proved of comparing saved items with merged ones (src/differences.stet):
+- There's one difference for each item that isn't the same, and no other. It has the item as it was
+  saved and as it was merged, and the differences are in order.
 
 These are proved of the service around it. A proof sees which functions are called and with what,
 but not what their SQL does.
@@ -104,6 +151,11 @@ but not what their SQL does.
   Taking an address off the map removes its report, and changes no other.
 - Each change to a report comes after a call for the map's lock, and is followed by a merge of both
   its old and its new device. That the lock keeps several copies apart is only tested.
+- Each such merge records its changes once, and nothing else calls the function that records them.
+  It's given the same differences and time as the functions that write the map, and the nodes that
+  went with their last link. Turning those into rows, and back, is only tested.
+- A poll's changes are given its address, and the cause `failure` just when it failed. Taking an
+  address off the map gives its changes that address and the engineer that it was passed.
 - Every route but /healthz needs a credential. That only the listed tokens pass is only tested.
 
 These aren't proved, but the database checks them as it commits, and refuses a write that breaks one
@@ -116,6 +168,8 @@ These aren't proved, but the database checks them as it commits, and refuses a w
   agrees with its addresses.
 - An address that has answered has a report, which is stale just when the address is failing. A
   failing address loses none of its neighbors, until it answers or is unregistered.
+- A change is never updated or deleted. One whose cause is `failure` only makes a link stale or a
+  node silent.
 
 The rest is only tested:
 - Reading a reply, its limits, which failure a poll shows, and respelling addresses.
@@ -126,8 +180,17 @@ The rest is only tested:
 - That the lists show the saved map, and that a device which nobody sees any more leaves it. Tests
   compare them with a plain model of the whole network, and try a sample of races, crashes and
   outages. Some run two copies of the service on one database.
+- That replaying the changes gives the map, that `as_of` gives the map of that time, and that a
+  script which follows `number` misses none. The same tests replay the history, and test/follow.py
+  follows two built copies while one is killed.
+- That the map which an older version left is recorded once, when two copies start together.
 - That a stranger learns nothing of the map, and that no token is logged, saved or sent on.
 
 On four cores, with 5,000 switches and 124,000 links, the first map took a minute and a half, and
 listing all of its links took a second. The checks cost most on a router with many addresses and a
 huge table: one with 30 addresses and 4,096 neighbors, all with the longest ids, took 40 s to map.
+
+With 400 switches, 12,000 phones and a million changes (slow/campus.py), polls and present-day
+searches took as long as with a short history. One device's changes and the newest changes took
+under half a second, and a page of a past map up to 0.6 s. Recording costs most when a poll changes
+all of its switch's items, which takes about 40% longer than it did without a history.
