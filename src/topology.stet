@@ -316,14 +316,6 @@ pub proof fn failed_polls_keep_nodes(earlier: [Report], later: [Report], device:
       and (node.status == was.status or was.status is :answering and node.status is :silent)
   }
 
-  prove every address: Text {
-    has_address(later, device, address) == has_address(earlier, device, address)
-  }
-
-  prove has_answered(later, device) == has_answered(earlier, device)
-  prove is_seen(later, device) == is_seen(earlier, device)
-  prove if still_answers(later, device) { still_answers(earlier, device) }
-
   same_addresses(earlier, later, device)
 }
 
