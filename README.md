@@ -152,8 +152,9 @@ but not what their SQL does.
 - Each change to a report comes after a call for the map's lock, and is followed by a merge of both
   its old and its new device. That the lock keeps several copies apart is only tested.
 - Each such merge records its changes once, and nothing else calls the function that records them.
-  It's given the same differences and time as the functions that write the map, and the nodes that
-  went with their last link. Turning those into rows, and back, is only tested.
+  It's given the same differences and time as the functions that save the new nodes and links, and
+  also the nodes that went with their last link. Choosing what's compared, removing the old links,
+  and turning differences into rows and back are only tested.
 - A poll's changes are given its address, and the cause `failure` just when it failed. Taking an
   address off the map gives its changes that address and the engineer that it was passed.
 - Every route but /healthz needs a credential. That only the listed tokens pass is only tested.
