@@ -1,11 +1,12 @@
 # Notes
 
 ## Open questions about the spec
-- **Is an empty `as_of=` a time that can't be read?** Here it is, and gets 400, although an empty
-  `filter` or `after` counts as left out. Otherwise a script whose variable wasn't set would take
-  the present map for a past one.
-- **Does `GET /addresses/IP` refuse `as_of` too?** The ticket only names the list. Here it still
-  ignores its parameters, as /changes ignores `as_of`.
+- **What's the `cause` of the changes that shorten a saved map's port names?** The ticket names
+  none, and rule 7 needs them recorded. Here it's `start`, so that a script which follows the
+  changes meets no cause that it doesn't know. So `start` may now also remove or change a link.
+- **Should the history from before that show short names too?** Here it doesn't, since rule 8 says
+  that a change never alters. So a map as of an earlier time still has its long names and its pairs
+  of one-sided links.
 
 ## What must always hold
 1. The map is the same whatever order the devices answer in.
@@ -18,6 +19,9 @@
    Each `before` is that item's previous `after`, or null if it has none.
 8. A change that has been listed never alters, and none appears ahead of it later.
 9. A failed poll's changes only make links stale and nodes silent.
+10. A cable is one link, whether each end uses a port's long name or its short one. README.md has
+    the table.
+11. No other two names are taken for one port.
 
 ## Other rules
 - The service asks a simulator over HTTP for the device at each address, and never connects to the
@@ -31,10 +35,12 @@
 - A management address is an IPv4 or IPv6 address, and not a name. All its spellings are one
   address, and `::ffff:10.0.0.1` is 10.0.0.1.
 - A chassis id that's a MAC address, written in twos, fours or sixes with colons, dashes or dots, is
-  shown in lower case with colons. Between colons, a byte may lack its leading zero. Any other id,
-  and every port's name, has to match exactly. That includes `001A2B3C4D5E`, which could be a serial
-  number, so a device that's written both with and without separators is two nodes.
-- Both ends have to name the same two ports. If they differ, there are two one-sided links.
+  shown in lower case with colons. Between colons, a byte may lack its leading zero. Any other id
+  has to match exactly. That includes `001A2B3C4D5E`, which could be a serial number, so a device
+  that's written both with and without separators is two nodes.
+- Both ends have to name the same two ports, in either spelling. If they differ, there are two
+  one-sided links.
+- A device that only changes a port's spelling, or lists a cable in both, changes nothing.
 - A port that sees itself is both ends of its link, so that link is confirmed.
 - A device that's only seen by its neighbors is an `unpolled` node, and goes with its last link.
 - An address that answers with a new chassis id leaves its old node, and its old links go.
@@ -46,7 +52,8 @@
 - A failure is `timed_out` if the 5 seconds run out, even partway through a reply. It's `bad_reply`
   if the table is bad or breaks off, and `unreachable` if there's no reply or another status.
 - A reply is bad as a whole if it's over 4 MiB, lacks `neighbors` or has more than 4,096, or has an
-  id that's blank, over 255 bytes or holds a character below the space.
+  id that's blank, over 255 bytes or holds a character below the space. That's judged before any
+  name is shortened.
 - A shorter `POLL_INTERVAL` also applies to the addresses that are already waiting. A longer one
   applies from each address's next poll.
 - Each copy of the service makes up to 64 polls at once. Polls beyond that wait, and the wait
@@ -59,7 +66,9 @@
   `in` with one that doesn't exist gets 400.
 - A search of links or changes may have 250 comparisons, and one of links may name `node` or
   `address` 25 times. The other lists allow twice that. An `in (…)` counts once, however long it is.
+- A search by `<` or `>` with a long or a short port name goes by short names, also in the history.
 - A list ignores parameters that it doesn't have, so `/links?state=one_sided` lists every link.
+  /changes and `GET /addresses/IP` ignore `as_of`.
 - Without `as_of`, each page of a list shows the map as it is when that page is asked for.
 
 ### The history
@@ -73,9 +82,14 @@
   a change that was being saved then. The map as of a listed `at`, or of any earlier time, is final.
 - The history begins when a version that keeps one first starts on a database. What's on the map
   then is recorded once, as `added` with the cause `start`. An older version won't start after that.
+- When a version that shortens port names first starts on a database, it does so in every saved
+  report, stale or not, before it serves. Each link that this leaves different gets one change, with
+  the cause `start`. A renamed link is a removal and an addition. An older version won't start after
+  that.
 - Changes are kept for good, also those of an unregistered address.
-- An `as_of` that can't be read gets 400. So does one before the history began, and the error says
-  when that was. A future one gives the present map.
+- An `as_of` that can't be read gets 400, even an empty one, although an empty `filter` or `after`
+  counts as left out. So does one before the history began, and the error says when that was. A
+  future one gives the present map.
 - With `as_of`, /addresses gets 400, and so does any address field but `ip`.
 - With 400 switches, 12,000 phones and a million changes, polls and present-day searches are about
   as fast as with none. One device's changes, the newest changes and a page of a past map each come
