@@ -5,6 +5,7 @@ import settings
 import sql { Row }
 import web
 import ./chassis
+import ./port_name
 import ./topology { End, Neighbor, Report }
 
 // The simulator answers for the device at each management address.
@@ -63,13 +64,36 @@ fn read_reply(address: Str, body: [u8]) -> Outcome {
     return :failed(:bad_reply)
   }
 
-  var neighbors = reply.neighbors.map(line => Neighbor {
-    port: line.local_port,
-    remote: End { device: chassis.spelling(line.remote_chassis_id), port: line.remote_port },
+  neighbors = neighbors_in(reply.neighbors)
+  :answered(Report { address, device: chassis.spelling(reply.chassis_id), neighbors })
+}
+
+fn neighbors_in(lines: [Line]) -> List<Neighbor> {
+  // It has each line with both of its ports shortened, and nothing else.
+  claim every line in lines {
+    any neighbor in result { is_read_as(line, neighbor) }
+  }
+
+  claim every neighbor in result {
+    any line in lines { is_read_as(line, neighbor) }
+  }
+
+  var neighbors = lines.map(line => Neighbor {
+    port: port_name.shortened(line.local_port),
+    remote: End {
+      device: chassis.spelling(line.remote_chassis_id),
+      port: port_name.shortened(line.remote_port),
+    },
   })
 
-  // A table then equals the saved one, however the device orders or repeats its lines.
+  // A table then equals the saved one, however the device orders, spells or repeats its lines.
   neighbors.sort()
   neighbors.dedup()
-  :answered(Report { address, device: chassis.spelling(reply.chassis_id), neighbors })
+  neighbors
+}
+
+spec fn is_read_as(line: Line, neighbor: Neighbor) -> Bool {
+  neighbor.port == port_name.shortened(line.local_port)
+    and neighbor.remote.device == chassis.spelling(line.remote_chassis_id)
+    and neighbor.remote.port == port_name.shortened(line.remote_port)
 }

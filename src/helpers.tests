@@ -118,11 +118,13 @@ pub FakeSimulator is Peers {
 
 data Line is Json { local_port: Text, remote_chassis_id: Text, remote_port: Text }
 
-// Each line of the table is like "1 y 2", where the device's port 1 sees port 2 of y.
+// Each line of the table is like "1 y 2", where the device's port 1 sees port 2 of y. Only its own
+// port may have spaces.
 pub fn FakeSimulator.answer(edit self, ip: Str, device: Str, lines: [Text], delay: Duration = 0s) {
   neighbors = lines.map(line => {
-    [local_port, remote_chassis_id, remote_port] = line.words().list() else panic("three words")
-    Line { local_port, remote_chassis_id, remote_port }
+    words = line.words().list()
+    [_, .., remote_chassis_id, remote_port] = words else panic("three words or more")
+    Line { local_port: words[..words.size - 2].join(" "), remote_chassis_id, remote_port }
   })
 
   body = json.object().put("chassis_id", device).put("neighbors", neighbors).finish()

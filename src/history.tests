@@ -264,6 +264,74 @@ test "a time that can't be read is refused, and so is one before the history beg
   })
 }
 
+// ## A port's long and short names
+
+const uplink: Str = "core:Te1/0/8 edge:Te1/1/1"
+
+// It leaves 17 changes.
+fn with_uplink(scene: fn()) {
+  with_cables_life(() => {
+    expect added_by(() => {
+      Peers.answer("10.0.0.1", "core", ["2 edge 7", "Te1/0/8 edge TenGigabitEthernet1/1/1"])
+    }) == ["answer 10.0.0.1: added null -> {uplink} one_sided by a"]
+
+    expect added_by(() => {
+      Peers.answer("10.0.0.2", "edge", ["7 core 2", "Te1/1/1 core TenGigabitEthernet1/0/8"])
+    }) == ["answer 10.0.0.2: changed {uplink} one_sided by a -> {uplink} confirmed by both"]
+
+    scene()
+  })
+}
+
+test "a cable is one link, and nothing changes when its ports are respelled" {
+  with_uplink(() => {
+    links: List<Text> = ["{moved} confirmed by both", "{uplink} confirmed by both"]
+    expect listed_links() == links
+
+    long = "TenGigabitEthernet1/0/8 edge TenGigabitEthernet1/1/1"
+    short = "Te1/0/8 edge Te1/1/1"
+    tables: List<List<Text>> = [[long], [short], [long, short]]
+    for lines in tables {
+      Peers.answer("10.0.0.1", "core", lines + ["2 edge 7"])
+      wait_for_next_polls()
+      expect listed_changes().size == 17 and listed_links() == links
+    }
+  })
+}
+
+test "each long word is shortened in a port's name, and nothing else is" {
+  with_uplink(() => {
+    long: List<Text> = [
+      "FastEthernet0/1", "GigabitEthernet0/1.100", "TwentyFiveGigE1/0/1",
+      "FortyGigabitEthernet1/1/1", "HundredGigE1/0/49", "Ethernet1/1",
+    ]
+
+    short: List<Text> = ["Eth1/1", "Fa0/1", "Fo1/1/1", "Gi0/1.100", "Hu1/0/49", "Twe1/0/1"]
+    add_device("10.0.0.3", "lab", long.map(port => "{port} Ethernet1 eth0"))
+    expect listed_links(`device = "lab"`)
+      == short.map(port => "Ethernet1:eth0 lab:{port} one_sided by b")
+    expect listed_nodes(`device = "Eth1"`).is_empty()
+
+    others: List<Text> = [
+      "Gi0/1",
+      "Te0/1",
+      "gigabitethernet0/1",
+      "GigabitEthernet 0/1",
+      "GigabitEthernet",
+      "AppGigabitEthernet0/1",
+    ]
+
+    Peers.answer("10.0.0.3", "lab", others.map(port => "{port} ap eth0"))
+    wait_for_next_polls()
+    expect listed_links(`device = "lab"`)
+      == others.sorted().map(port => "ap:eth0 lab:{port} one_sided by b")
+
+    Peers.answer("10.0.0.3", "lab", ["Gi0/2 lab GigabitEthernet0/2"])
+    wait_for_next_polls()
+    expect listed_links(`device = "lab"`) == ["lab:Gi0/2 lab:Gi0/2 confirmed by both"]
+  })
+}
+
 // ## The beginning
 
 // The rows as they are after `others_answer`. The database's rules only let them be added together.

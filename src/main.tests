@@ -14,11 +14,25 @@ with scenarios, Peers = FakeSimulator {}
 
 // With so few of each, random tables often agree and often clash.
 type Device = x | y | z
-type Port = p | q
 type Slot = Int where 1 <= it <= 4
 
-data Line { port: Port, remote: Device, remote_port: Port }
+// Either long name sorts after both short ones.
+table Port | short: Str | long: Str {
+  p        | "Gi1"      | "GigabitEthernet1"
+  q        | "Gi2"      | "GigabitEthernet2"
+}
+
+// A port as a device writes it.
+data Written { port: Port, is_long: Bool }
+
+fn Written.text(self) -> Text {
+  if @is_long { @port.long } else { @port.short }
+}
+
+data Line { near: Written, remote: Device, far: Written }
 type Lines = List<Line> where it.size <= 8
+
+fn Line.text(self) -> Text { "{@near.text()} {@remote} {@far.text()}" }
 
 type Change = answer(Slot, Device, Lines) | switch_off(Slot) | unregister(Slot) | restart
 type Round = List<Change> where it.size <= 4
@@ -34,18 +48,21 @@ data Model { addresses: Map<Int, Polled> = Map() }
 
 fn ip(slot: Int) -> Text { "10.0.0.{slot}" }
 
-fn Model.reports(self, device: Device, line: Line, must_answer: Bool = false) -> Bool {
+// A port of a device, which sees a port of another.
+type Sighting = (Port, Device, Port)
+
+fn Model.reports(self, device: Device, sighting: Sighting, must_answer: Bool = false) -> Bool {
   @addresses.any((_, it) => {
     it.learned is some(table)
       and table.device == device
-      and table.lines.has(line)
+      and table.lines.any(line => (line.near.port, line.remote, line.far.port) == sighting)
       and (it.now is not none or not must_answer)
   })
 }
 
 fn Model.link(self, a: Device, a_port: Port, b: Device, b_port: Port) -> Text? {
-  from_a = Line { port: a_port, remote: b, remote_port: b_port }
-  from_b = Line { port: b_port, remote: a, remote_port: a_port }
+  from_a = (a_port, b, b_port)
+  from_b = (b_port, a, a_port)
   (by_a, by_b) = (@reports(a, from_a), @reports(b, from_b))
   state = match (by_a, by_b) {
     (true, true) => "confirmed by both"
@@ -56,7 +73,7 @@ fn Model.link(self, a: Device, a_port: Port, b: Device, b_port: Port) -> Text? {
 
   is_current = by_a == @reports(a, from_a, must_answer: true)
     and by_b == @reports(b, from_b, must_answer: true)
-  "{a}:{a_port} {b}:{b_port} {state}{if is_current { "" } else { ", stale" }}"
+  "{a}:{a_port.short} {b}:{b_port.short} {state}{if is_current { "" } else { ", stale" }}"
 }
 
 fn Model.links(self) -> List<Text> {
@@ -85,7 +102,7 @@ fn Model.node(self, device: Device) -> Text? {
 fn Model.apply(edit self, change: Change) {
   match change {
     :answer(slot, device, lines) => {
-      Peers.answer(ip(slot), "{device}", lines.map(it => "{it.port} {it.remote} {it.remote_port}"))
+      Peers.answer(ip(slot), "{device}", lines.map(it => it.text()))
       expect register(ip(slot)).status() == if @addresses.has(slot) { 409 } else { 201 }
       table = Table { device, lines }
       @addresses[slot] = Polled { now: table, learned: table }
@@ -140,6 +157,10 @@ test "the map and its history agree with a plain model after each round of polls
   compare_with_model(rounds)
 }
 
+fn random_port(edit rng: random.Rng) -> Written {
+  Written { port: Port.all[rng.below(2)], is_long: rng.below(2) == 0 }
+}
+
 fn random_change(edit rng: random.Rng) -> Change {
   slot = 1 + rng.below(4)
   match rng.below(6) {
@@ -148,8 +169,8 @@ fn random_change(edit rng: random.Rng) -> Change {
     else => {
       var lines = List<Line>()
       for _ in 0..rng.below(7) {
-        (port, remote_port) = (Port.all[rng.below(2)], Port.all[rng.below(2)])
-        lines.push(Line { port, remote: Device.all[rng.below(3)], remote_port })
+        (near, far) = (random_port(edit rng), random_port(edit rng))
+        lines.push(Line { near, remote: Device.all[rng.below(3)], far })
       }
 
       :answer(slot, Device.all[rng.below(3)], lines)
