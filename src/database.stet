@@ -230,5 +230,84 @@ pub Migrations is db.Schema {
     ),
     db_rules.on_update("change_never_alters", "change", "false"),
     db_rules.on_delete("change_is_kept", "change", "false"),
+
+    // This does to the saved reports what port_name.stet does to a reply, merges the links again
+    // and records the differences, all at once. No node changes. An older build would bring the
+    // long names back, so it mustn't start. A failing address's lines are replaced too, so the rule
+    // that keeps them is lifted for this one step.
+    db_rules.drop("failed_poll_keeps_lines"),
+    db.step(
+      "shorten_port_names",
+      """
+        update history set last_at = greatest(clock_timestamp(), last_at + '1 microsecond');
+
+        create function shortened(port text) returns text language sql immutable as $$
+          select case
+            when port ~ '^FastEthernet[0-9]' then regexp_replace(port, '^FastEthernet', 'Fa')
+            when port ~ '^GigabitEthernet[0-9]' then regexp_replace(port, '^GigabitEthernet', 'Gi')
+            when port ~ '^TenGigabitEthernet[0-9]' then regexp_replace(port, '^TenGigabitEthernet', 'Te')
+            when port ~ '^TwentyFiveGigE[0-9]' then regexp_replace(port, '^TwentyFiveGigE', 'Twe')
+            when port ~ '^FortyGigabitEthernet[0-9]' then regexp_replace(port, '^FortyGigabitEthernet', 'Fo')
+            when port ~ '^HundredGigE[0-9]' then regexp_replace(port, '^HundredGigE', 'Hu')
+            when port ~ '^Ethernet[0-9]' then regexp_replace(port, '^Ethernet', 'Eth')
+            else port
+          end $$;
+        with long as (
+          delete from neighbor
+          where shortened(port) <> port or shortened(remote_port) <> remote_port returning *
+        )
+        insert into neighbor (address, port, remote_device, remote_port)
+          select address, shortened(port), remote_device, shortened(remote_port) from long
+          on conflict do nothing;
+        drop function shortened;
+
+        with sighting as (
+          select array[device, port] as near, array[remote_device, remote_port] as far,
+            bool_and(is_stale) as is_stale
+          from neighbor join report using (address)
+          group by near, far
+        ), cable as (
+          select least(near, far) as a, greatest(near, far) as b,
+            bool_or(near <= far) as by_a, bool_or(near >= far) as by_b, bool_or(is_stale) as stale
+          from sighting group by a, b
+        ), merged as (
+          select a[1] as a_device, a[2] as a_port, b[1] as b_device, b[2] as b_port,
+            case when by_a and by_b then 'confirmed' else 'one_sided' end as state,
+            case when not by_b then 'a' when not by_a then 'b' else 'both' end as reported_by,
+            stale
+          from cable
+        )
+        insert into change (at, cause, subject, kind, a_device, a_port, b_device, b_port,
+            old_state, old_reported_by, old_stale, since, state, reported_by, stale)
+          select (select last_at from history), 'start', 'link',
+            case
+              when link.state is null then 'added'
+              when merged.state is null then 'removed'
+              else 'changed'
+            end,
+            a_device, a_port, b_device, b_port, link.state, link.reported_by, link.stale, link.since,
+            merged.state, merged.reported_by, merged.stale
+          from link full join merged using (a_device, a_port, b_device, b_port)
+          where (link.reported_by, link.stale) is distinct from (merged.reported_by, merged.stale)
+          order by a_device, a_port, b_device, b_port;
+
+        delete from link where (a_device, a_port, b_device, b_port) in (
+          select a_device, a_port, b_device, b_port from change
+          where at = (select last_at from history));
+        insert into link (a_device, a_port, b_device, b_port, state, reported_by, stale, since)
+          select a_device, a_port, b_device, b_port, state, reported_by, stale, at from change
+          where at = (select last_at from history) and kind <> 'removed'
+        """,
+    ).block_rollback(),
+    db_rules.on_delete(
+      "failed_poll_keeps_lines_again",
+      "neighbor",
+      """
+        not exists (select 1 from address where address.ip = old.address and address.status = 'failing')
+        or exists (select 1 from neighbor
+          where neighbor.address = old.address and neighbor.port = old.port
+            and neighbor.remote_device = old.remote_device and neighbor.remote_port = old.remote_port)
+        """,
+    ),
   ]
 }

@@ -4,11 +4,15 @@ import json { Json }
 import sql
 import server/db { Schema }
 import server/scenarios {
-  FakeResponse, PeerRequest, Peers, Reply, TestClient, as_user, peer_address, wait,
+  FakeResponse, PeerRequest, Peers, Reply, TestClient, as_user, becomes_true, peer_address,
+  start_command, wait,
 }
 import server/test_db
 import ./database
+import ./devices { Outcome }
 import ./main
+import ./saved_map
+import ./topology { End, Neighbor, Report }
 
 pub const token: Str = "anns-token-for-the-tests"
 const bobs_token: Str = "bobs-token-for-the-tests"
@@ -26,17 +30,66 @@ pub fn with_server(scene: fn()) {
   test_db.run(main.main, database.Migrations.steps, settings: settings().map(it => it[..]), scene)
 }
 
-// The database is as the last version without a history left it, and no server has started yet.
-pub fn with_old_database(inserts: [Sql], scene: fn()) {
+// Earlier versions, with how many of the migrations each had.
+pub table Version | steps: Size {
+  without_history | 11
+  with_long_names | 16
+}
+
+// The database is as that version left it, and no server has started yet.
+pub fn with_old_database(version: Version, inserts: [Sql], scene: fn()) {
   test_db.run(
     main.main,
-    database.Migrations.steps[..11],
+    database.Migrations.steps[..version.steps],
     autostart: false,
     settings: settings().map(it => it[..]),
     inserts: inserts,
     scene,
   )
 }
+
+// Starts two copies of this version at once.
+pub fn upgrade() {
+  for port in [8090, 9000] { _ = start_command("PORT={port}") }
+  for client in [ann(), ann().with_port(9000)] {
+    expect becomes_true(10s, () => client.get("/changes").end is :status(200))
+  }
+}
+
+// Saves a poll as the version with long names did, which differed only in how it read a reply. The
+// address's next poll is ten seconds after an upgrade.
+fn save_old_poll(ip: Str, outcome: Outcome) {
+  with db.Pool = db.new_pool(), db.Db = test_db.of_scene() {
+    db.transaction(tx => {
+      tx.execute(db.unchecked("""
+        insert into address (ip, next_poll_at) values ({ip}, now() + {1h}) on conflict do nothing
+        """))
+
+      tx.execute(db.unchecked(match outcome {
+        :answered(report) => """
+          update address set status = 'answering', failure = null, device = {report.device}
+          where ip = {ip}
+          """
+        :failed(_) => "update address set status = 'failing', failure = 'timed_out' where ip = {ip}"
+      }))
+
+      saved_map.record_poll(edit tx, ip, outcome)
+    })
+  }
+}
+
+// Its lines are like those of `FakeSimulator.answer`.
+pub fn save_old_answer(ip: Str, device: Str, lines: [Text]) {
+  neighbors = Set.of(lines).keys().map(text => {
+    line = line_in(text)
+    remote = End { device: line.remote_chassis_id, port: line.remote_port }
+    Neighbor { port: line.local_port, remote }
+  })
+
+  save_old_poll(ip, :answered(Report { address: ip, device, neighbors: neighbors.sorted() }))
+}
+
+pub fn save_old_failure(ip: Str) { save_old_poll(ip, :failed(:timed_out)) }
 
 // Waits for new addresses to be polled, but not for the others to be polled again.
 pub fn wait_for_first_polls() { wait(1s) }
@@ -118,15 +171,16 @@ pub FakeSimulator is Peers {
 
 data Line is Json { local_port: Text, remote_chassis_id: Text, remote_port: Text }
 
-// Each line of the table is like "1 y 2", where the device's port 1 sees port 2 of y. Only its own
-// port may have spaces.
-pub fn FakeSimulator.answer(edit self, ip: Str, device: Str, lines: [Text], delay: Duration = 0s) {
-  neighbors = lines.map(line => {
-    words = line.words().list()
-    [_, .., remote_chassis_id, remote_port] = words else panic("three words or more")
-    Line { local_port: words[..words.size - 2].join(" "), remote_chassis_id, remote_port }
-  })
+// A line is like "1 y 2", where the device's port 1 sees port 2 of y. Only its own port may have
+// spaces.
+fn line_in(text: Str) -> Line {
+  words = text.words().list()
+  [_, .., remote_chassis_id, remote_port] = words else panic("three words or more")
+  Line { local_port: words[..words.size - 2].join(" "), remote_chassis_id, remote_port }
+}
 
+pub fn FakeSimulator.answer(edit self, ip: Str, device: Str, lines: [Text], delay: Duration = 0s) {
+  neighbors = lines.map(line => line_in(line))
   body = json.object().put("chassis_id", device).put("neighbors", neighbors).finish()
   @replies[ip] = FakeResponse { body, delay_ms: delay.ms() }
 }

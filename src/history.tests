@@ -1,9 +1,7 @@
 import time
-import server/scenarios {
-  Peers, Reply, anonymous, becomes_true, kill, move_clock, start, start_command, wait,
-}
+import server/scenarios { Peers, Reply, anonymous, kill, move_clock, start, wait }
 import ./helpers {
-  FakeSimulator, ann, bob, listed_changes, listed_links, listed_nodes, register,
+  FakeSimulator, ann, bob, listed_changes, listed_links, listed_nodes, register, upgrade,
   wait_for_first_polls, wait_for_next_polls, with_old_database, with_server,
 }
 
@@ -352,16 +350,11 @@ const old_rows: Sql = """
   insert into link values ('core', '1', 'edge', '7', 'confirmed', 'both', false)
   """
 
-// Two copies of this version start at once.
 fn with_upgrade(scene: fn()) {
-  with_old_database([old_rows], () => {
+  with_old_database(:without_history, [old_rows], () => {
     Peers.answer("10.0.0.1", "core", ["1 edge 7"])
     Peers.answer("10.0.0.2", "edge", ["7 core 1"])
-    for port in [8090, 9000] { _ = start_command("PORT={port}") }
-    for client in [ann(), ann().with_port(9000)] {
-      expect becomes_true(10s, () => client.get("/changes").end is :status(200))
-    }
-
+    upgrade()
     scene()
   })
 }

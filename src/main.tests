@@ -5,8 +5,8 @@ import server/scenarios {
   Peers, TestClient, becomes_true, checkpoint, kill, main_host, start, start_command, wait,
 }
 import ./helpers {
-  FakeSimulator, ann, listed_links, listed_nodes, register, wait_for_first_polls,
-  wait_for_next_polls, with_server,
+  FakeSimulator, ann, listed_links, listed_nodes, register, save_old_answer, save_old_failure,
+  upgrade, wait_for_first_polls, wait_for_next_polls, with_old_database, with_server,
 }
 import ./replay { Replay, expect_history_gives_map }
 
@@ -129,26 +129,35 @@ fn Change.slot(self) -> Int? {
   }
 }
 
-fn compare_with_model(rounds: [Round]) {
-  with_server(() => {
-    var model = Model {}, replay = Replay {}
-    for round in rounds {
-      var changed = Set<Int>()
-      for change in round {
-        // A second change to an address waits for a poll to have seen the first.
-        if change.slot() is some(slot) and not changed.add(slot) { wait_for_next_polls() }
-        model.apply(change)
-      }
+fn Model.expect_listed(self) {
+  expect listed_links() == @links()
+  expect listed_nodes() == Device.all.filter_map(device => @node(device))
+}
 
-      // After a restart, a poll that was under way waits for its lease to end.
-      if round.has(:restart) { wait(20s) }
-      wait_for_next_polls()
-      expect listed_links() == model.links()
-      expect listed_nodes() == Device.all.filter_map(device => model.node(device))
-      replay.expect_whole()
+fn Model.compare_through(edit self, rounds: [Round]) {
+  var replay = Replay {}
+  for round in rounds {
+    var changed = Set<Int>()
+    for change in round {
+      // A second change to an address waits for a poll to have seen the first.
+      if change.slot() is some(slot) and not changed.add(slot) { wait_for_next_polls() }
+      @apply(change)
     }
 
-    replay.expect_past_maps()
+    // After a restart, a poll that was under way waits for its lease to end.
+    if round.has(:restart) { wait(20s) }
+    wait_for_next_polls()
+    @expect_listed()
+    replay.expect_whole()
+  }
+
+  replay.expect_past_maps()
+}
+
+fn compare_with_model(rounds: [Round]) {
+  with_server(() => {
+    var model = Model {}
+    model.compare_through(rounds)
   })
 }
 
@@ -187,6 +196,39 @@ test "the map and its history agree with a plain model through a long history" {
   }
 
   compare_with_model(rounds)
+}
+
+// The version with long names saves a change's poll. It unregisters nothing.
+fn Model.apply_before_upgrade(edit self, change: Change) {
+  match change {
+    :answer(slot, device, lines) => {
+      Peers.answer(ip(slot), "{device}", lines.map(it => it.text()))
+      save_old_answer(ip(slot), "{device}", lines.map(it => it.text()))
+      table = Table { device, lines }
+      @addresses[slot] = Polled { now: table, learned: table }
+    }
+    :switch_off(slot) => if edit @addresses.get(slot) is some(polled) {
+      Peers.switch_off(ip(slot))
+      save_old_failure(ip(slot))
+      polled.now = none
+    }
+    :unregister(_) | :restart => {}
+  }
+}
+
+test "a map that was saved with long names agrees with the model before any poll, and goes on" {
+  set_time_limit(5m)
+  var rng = random.new(each(0..12))
+  with_old_database(:with_long_names, [], () => {
+    var model = Model {}
+    for _ in 0..12 { model.apply_before_upgrade(random_change(edit rng)) }
+
+    since = checkpoint()
+    upgrade()
+    model.expect_listed()
+    expect since.outgoing_calls("GET").is_empty()
+    model.compare_through([[], [random_change(edit rng), random_change(edit rng)]])
+  })
 }
 
 // x has two addresses, and is cabled to y, which is cabled to z.

@@ -1,0 +1,147 @@
+// This version starts on a map that was saved with long port names.
+import sql
+import server/scenarios { Peers, becomes_true, checkpoint, move_clock, start, wait }
+import server/test_db
+import ./helpers {
+  FakeSimulator, ann, listed_changes, listed_links, save_old_answer, save_old_failure, upgrade,
+  wait_for_next_polls, with_old_database,
+}
+import ./port_name
+import ./replay { Replay, expect_history_gives_map }
+
+with scenarios, Peers = FakeSimulator {}
+
+const cores_table: List<Text> = ["2 edge 7", "Te1/0/8 edge TenGigabitEthernet1/1/1"]
+
+// edge is silent, and listed the cable to its phone in both spellings.
+fn with_old_map(scene: fn()) {
+  with_old_database(:with_long_names, [], () => {
+    Peers.answer("10.0.0.1", "core", cores_table)
+    save_old_answer("10.0.0.1", "core", cores_table)
+    save_old_answer("10.0.0.2", "edge", [
+      "Te1/1/1 core TenGigabitEthernet1/0/8",
+      "Gi0/1 phone eth0",
+      "GigabitEthernet0/1 phone eth0",
+    ])
+
+    save_old_failure("10.0.0.2")
+    scene()
+  })
+}
+
+const old_links: List<Text> = [
+  "core:2 edge:7 one_sided by a",
+  "core:Te1/0/8 edge:TenGigabitEthernet1/1/1 one_sided by a",
+  "core:TenGigabitEthernet1/0/8 edge:Te1/1/1 one_sided by b, stale",
+  "edge:Gi0/1 phone:eth0 one_sided by a, stale",
+  "edge:GigabitEthernet0/1 phone:eth0 one_sided by a, stale",
+]
+
+const uplink: Str = "core:Te1/0/8 edge:Te1/1/1 confirmed by both, stale"
+
+fn time_of(number: Int) -> Text { ann().get("/changes").text_at("items.{number - 1}.at") }
+
+test "the saved pairs are one link from the start, even on a silent switch" {
+  with_old_map(() => {
+    since = checkpoint()
+    upgrade()
+    expect listed_links() == [old_links[0], uplink, old_links[3]]
+    expect since.outgoing_calls("GET").is_empty()
+  })
+}
+
+test "that's recorded once, and the earlier changes and maps stay as they were" {
+  with_old_map(() => {
+    earlier = test_db.rows("select * from change order by number")
+    upgrade()
+    wait_for_next_polls()
+    start([])
+    wait_for_next_polls()
+
+    expect test_db.rows("select * from change order by number")[..earlier.size] == earlier
+    expect listed_changes()[earlier.size..] == [
+      "start: added null -> {uplink}",
+      "start: removed {old_links[1]} -> null",
+      "start: removed {old_links[2]} -> null",
+      "start: removed {old_links[4]} -> null",
+    ]
+
+    expect listed_links(as_of: time_of(earlier.size)) == old_links
+    var replay = Replay {}
+    replay.expect_whole()
+    replay.expect_past_maps()
+  })
+}
+
+test "the upgrade is later than the last change, even if the clock has been set back" {
+  with_old_map(() => {
+    move_clock(0s - 1h)
+    upgrade()
+    expect listed_links() == [old_links[0], uplink, old_links[3]]
+    expect_history_gives_map()
+  })
+}
+
+test "a saved name is shortened just as a reply's is" {
+  names = port_name.Kind.all.flat_map(kind => {
+    ["0/1.100", "9", "1/{kind.long}2", "", " 1", "/1", ":1", "١"].flat_map(rest => [
+      "{kind.long}{rest}",
+      "{kind.long.lower_ascii()}{rest}",
+      "App{kind.long}{rest}",
+    ])
+  })
+
+  with_old_database(:with_long_names, [], () => {
+    lines = names.map(name => "{name} Ethernet1 {name.replace(" ", "_")}")
+    Peers.answer("10.0.0.1", "Ethernet2", lines)
+    save_old_answer("10.0.0.1", "Ethernet2", lines)
+    upgrade()
+    expect listed_changes(`cause = "start" and kind = "removed"`).size == 3 * 7
+    expect listed_links(`device = "Ethernet1" and peer = "Ethernet2"`).size == names.size
+
+    wait_for_next_polls()
+    expect ann().get("/addresses/10.0.0.1").json_at("last_answered_at") != "null"
+    expect listed_changes(`cause = "answer"`).size == 2 + names.size  // Those are the old poll's.
+  })
+}
+
+test "a map from before the history is recorded as it was, and then shortened" {
+  rows: Sql = """
+    with addresses as (
+      insert into address (ip, status, failure, device) values ('10.0.0.1', 'failing', 'timed_out', 'x')
+    ), reports as (
+      insert into report values ('10.0.0.1', 'x', true)
+    ), neighbors as (
+      insert into neighbor values ('10.0.0.1', 'Ethernet1', 'x', 'Eth2')
+    ), nodes as (
+      insert into node values ('x', 'silent', array['10.0.0.1'])
+    )
+    insert into link values ('x', 'Eth2', 'x', 'Ethernet1', 'one_sided', 'b', true)
+    """
+
+  with_old_database(:without_history, [rows], () => {
+    upgrade()
+    expect listed_changes() == [
+      "start: added null -> x silent at [10.0.0.1]",
+      "start: added null -> x:Eth2 x:Ethernet1 one_sided by b, stale",
+      "start: added null -> x:Eth1 x:Eth2 one_sided by a, stale",
+      "start: removed x:Eth2 x:Ethernet1 one_sided by b, stale -> null",
+    ]
+
+    expect_history_gives_map()
+  })
+}
+
+test "whatever fails during the upgrade, it's made whole and once" {
+  set_time_limit(15m)
+  with_old_map(() => {
+    simulate(() => {
+      start([])
+      wait(1s)
+    })
+
+    expect becomes_true(2m, () => ann().get("/changes").end is :status(200))
+    expect listed_changes(`cause = "start"`).size == 4
+    expect_history_gives_map()
+  })
+}
