@@ -1,9 +1,11 @@
-// Chassis ids and IP addresses are saved in one spelling, and a search may give a whole one in any.
-// What's typed is still looked for as it is, since it may be a part of a longer name.
+// Chassis ids, IP addresses and port names are saved in one spelling, and a search may give a whole
+// one in any. What's typed is still looked for as it is, since it may be a part of a longer name.
+// The history keeps the long port names that an older version saved, so those are looked for too.
 import addr
 import filters { Comparison, Filter, Name, Operand, Value }
 import ./addresses
 import ./chassis
+import ./port_name
 
 pub fn allowed_in(search: Filter) -> Filter {
   match search {
@@ -29,17 +31,40 @@ fn compare(left: Operand, how: Comparison, right: Operand) -> Filter {
   match how {
     :equal => :one_of(:field(field), [value, whole])
     :contains | :starts_with | :like => :any_of([typed, :one_of(:field(field), [whole])])
-    :less | :at_most | :greater | :at_least => if left is :field(_) {
-      :compare(left, how, :value(whole))
-    } else {
-      :compare(:value(whole), how, right)
+    :less | :at_most | :greater | :at_least => {
+      parts = port_in(field, value) else return with_value(left, how, right, whole)
+
+      // A saved long name counts as its short one. That only matters if it has the same word, which
+      // is true of those in this range, since ':' comes after '9'.
+      is_long: Filter = :all_of([
+        :compare(:field(field), :at_least, :value(:text("{parts.kind.long}0"))),
+        :compare(:field(field), :less, :value(:text("{parts.kind.long}:"))),
+      ])
+
+      :any_of([
+        :all_of([is_long, with_value(left, how, right, :text(parts.long()))]),
+        :all_of([:none_of([is_long]), with_value(left, how, right, :text(parts.short()))]),
+      ])
     }
   }
 }
 
-// Returns none unless the value is a whole address that the field would hold in another spelling.
+// Returns the comparison of a field with another value, on the same side.
+fn with_value(left: Operand, how: Comparison, right: Operand, value: Value) -> Filter {
+  if left is :field(_) {
+    :compare(left, how, :value(value))
+  } else {
+    :compare(:value(value), how, right)
+  }
+}
+
+// Returns none unless the value is a whole name that the field may hold in another spelling.
 fn respelled(field: Name, value: Value) -> Value? {
   :text(typed) = value else return none
+  if port_in(field, value) is some(parts) {
+    return :text(if typed == parts.long() { parts.short() } else { parts.long() })
+  }
+
   spelling = match field.text {
     "device" | "peer" | "a_device" | "b_device" => chassis.spelling(typed)
     "ip" => addresses.spelling(try addr.parse(typed))
@@ -47,6 +72,12 @@ fn respelled(field: Name, value: Value) -> Value? {
   }
 
   if spelling == typed { none } else { :text(spelling) }
+}
+
+fn port_in(field: Name, value: Value) -> port_name.Parts? {
+  :text(typed) = value else return none
+  if field.text is not "port" | "peer_port" | "a_port" | "b_port" { return none }
+  port_name.parts_of(typed)
 }
 
 test "a value is respelled on either side of a comparison, and only for a field that needs it" {

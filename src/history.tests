@@ -297,6 +297,22 @@ test "a cable is one link, and nothing changes when its ports are respelled" {
   })
 }
 
+test "a whole port name is found in either spelling, and a part only as it's shown" {
+  with_uplink(() => {
+    (old, new) = ("{moved} confirmed by both", "{uplink} confirmed by both")
+    search = `device = "core" and port = "TenGigabitEthernet1/0/8"`
+    expect listed_links(search) == [new]
+    expect listed_links(search, "{time_of(16)}") == ["{uplink} one_sided by a"]
+    expect listed_links(`peer_port in ("TenGigabitEthernet1/1/1", "x")`) == [new]
+    expect listed_links(`address.any(ip = "10.0.0.1" and ^port = "TenGigabitEthernet1/0/8")`)
+      == [new]
+    expect listed_links(`device = "core" and port != "TenGigabitEthernet1/0/8"`) == [old]
+    expect listed_links(`port starts_with "TenGig"`).is_empty()
+    expect listed_links(`port starts_with "TenGigabitEthernet1/0"`).is_empty()
+    expect found_by(`port = "TenGigabitEthernet1/0/8"`) == [16, 17]
+  })
+}
+
 test "each long word is shortened in a port's name, and nothing else is" {
   with_uplink(() => {
     long: List<Text> = [
@@ -323,6 +339,7 @@ test "each long word is shortened in a port's name, and nothing else is" {
     wait_for_next_polls()
     expect listed_links(`device = "lab"`)
       == others.sorted().map(port => "ap:eth0 lab:{port} one_sided by b")
+    expect listed_links(`port = "GigabitEthernet0/1"`) == ["ap:eth0 lab:Gi0/1 one_sided by b"]
 
     Peers.answer("10.0.0.3", "lab", ["Gi0/2 lab GigabitEthernet0/2"])
     wait_for_next_polls()

@@ -39,6 +39,32 @@ pub fn shortened(name: Str) -> Text {
   copy name
 }
 
+// A name that has a long spelling and a short one, as its kind and what follows the word.
+pub data Parts { kind: Kind, number: Text }
+
+pub fn Parts.long(self) -> Text { @kind.long + @number }
+pub fn Parts.short(self) -> Text { @kind.short + @number }
+
+// Reads a name in either spelling. Returns none if it has only one.
+pub fn parts_of(name: Str) -> Parts? {
+  claim if result is some(parts) {
+    is_long_for(parts.long().bytes, parts.short().bytes)
+      and (name == parts.long() or name == parts.short())
+  }
+
+  claim (result is none) == every kind: Kind {
+    not begins_with(name.bytes, kind.long.bytes) and not begins_with(name.bytes, kind.short.bytes)
+  }
+
+  for kind in Kind.all {
+    if (number_after(name, kind.long) else number_after(name, kind.short)) is some(number) {
+      return Parts { kind, number }
+    }
+  }
+
+  none
+}
+
 // Returns the rest of the name, if that starts with a digit.
 fn number_after(name: Str, word: Str) -> Str? {
   rest = try name.strip_prefix(word)

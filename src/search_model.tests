@@ -4,7 +4,8 @@ import json
 import random { Rng }
 import server/scenarios { Peers }
 import ./helpers {
-  FakeSimulator, ann, register, wait_for_first_polls, wait_for_next_polls, with_server,
+  FakeSimulator, ann, register, save_old_answer, upgrade, wait_for_first_polls, wait_for_next_polls,
+  with_old_database, with_server,
 }
 
 with scenarios, Peers = FakeSimulator {}
@@ -38,7 +39,19 @@ table Listing | relation: Str {
 }
 
 // A value as an engineer types it, and as the service shows it.
-data Value { typed: Text, shown: Text }
+data Value { typed: Text, shown: Text, has_two_names: Bool = false }
+
+fn Value.is_named_by(self, text: Str) -> Bool {
+  @shown == if @has_two_names { short_name(text) } else { text }
+}
+
+// The long port names that are in the network's history.
+table short_name(port: Str) -> Text {
+  "GigabitEthernet1"    => "Gi1"
+  "GigabitEthernet10"   => "Gi10"
+  "TenGigabitEthernet1" => "Te1"
+  else                  => port
+}
 
 fn Search.text(self) -> Text {
   match self {
@@ -114,12 +127,15 @@ fn Lists.passes(self, fields: Fields, search: Search) -> Bool {
     :compare(field, operator, value) => {
       text = fields.get(field) else return operator is :unequal
       if operator is :contains | :starts_with | :like {
-        text == value.shown or operator.holds(text, value.typed)
+        value.is_named_by(text) or operator.holds(text, value.typed)
+      } else if value.has_two_names {
+        operator.holds(short_name(text), value.shown)
       } else {
         operator.holds(text, value.shown)
       }
     }
-    :one_of(field, values) => values.any(value => fields.get(field) == value.shown)
+    :one_of(field, values) =>
+      fields.get(field) is some(text) and values.any(value => value.is_named_by(text))
     :is_set(field) => fields.get(field) == "true"
     :related(listing, inner) => @items[listing].any(item => {
       other = fields_of(item)
@@ -157,6 +173,13 @@ const mac: Str = "00:1a:2b:3c:4d:5e"
 
 // Its names differ only in case, or have characters that mean something to SQL or in a URL.
 fn set_up_network() {
+  // An older version saved this, so the history has long port names.
+  save_old_answer("10.0.0.1", "Core", [
+    "GigabitEthernet1 core gi1",
+    "Gi2 axb TenGigabitEthernet1",
+    "GigabitEthernet10 a_b GigabitEthernet",
+  ])
+
   for ip in ["10.0.0.1", "2001:db8::1"] {
     Peers.answer(ip, "Core", ["Gi1 core gi1", "Gi2 {mac} 1", "Gi10 a_b 1", "5% Core 5%"])
   }
@@ -165,6 +188,8 @@ fn set_up_network() {
   Peers.answer("10.0.0.3", mac, ["1 Core Gi2", "2 a_b 2", "3 core gi2"])
   Peers.answer("10.0.0.10", "a_b", ["2 {mac} 2", "3 édge 1"])
   Peers.garble("10.0.0.4")
+  upgrade()
+  wait_for_next_polls()
   for n in [1, 2, 3, 4, 5, 10] { _ = register("10.0.0.{n}") }
   _ = register("2001:db8::1")
   wait_for_first_polls()
@@ -195,8 +220,15 @@ fn values_for(listing: Listing, field: Str) -> List<Value> {
       "",
       mac,
     ]) + [Value { typed: "001A.2B3C.4D5E", shown: mac }]
-    "port" | "peer_port" =>
-      as_shown(["Gi1", "gi1", "GI", "gi_", "1", "2", "%", "5%", "\\", "o'\\&+"])
+    "port" | "peer_port" => as_shown([
+      "gi1", "GI", "gi_", "1", "2", "%", "5%", "\\", "o'\\&+", "GigabitEthernet",
+    ])
+      + [
+        Value { typed: "Gi1", shown: "Gi1", has_two_names: true },
+        Value { typed: "GigabitEthernet1", shown: "Gi1", has_two_names: true },
+        Value { typed: "GigabitEthernet2", shown: "Gi2", has_two_names: true },
+        Value { typed: "Te1", shown: "Te1", has_two_names: true },
+      ]
     "ip" => as_shown(["10.0.0.1", "10.0.0.2", "10.0.0._", "DB8"]) + [
       Value { typed: "2001:DB8:0::1", shown: "2001:db8::1" },
       Value { typed: "::ffff:10.0.0.3", shown: "10.0.0.3" },
@@ -264,7 +296,7 @@ fn read_pages(listing: Listing, filter: Str, limit: Int) -> List<Text> {
 test "a search finds just what a plain reading of it does, in pages of any size" {
   set_time_limit(5m)
   listing = each(Listing.all)
-  with_server(() => {
+  with_old_database(:with_long_names, [], () => {
     set_up_network()
     lists = Lists { items: Map.of(Listing.all, it => (it, read_pages(it, "", 1000))) }
     expect [Listing.links, :nodes, :addresses].map(it => lists.items[it].size) == [9, 7, 7]

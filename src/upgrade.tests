@@ -73,6 +73,29 @@ test "that's recorded once, and the earlier changes and maps stay as they were" 
   })
 }
 
+test "a port's changes and past links from before are found in either spelling" {
+  with_old_map(() => {
+    upgrade()
+    then = time_of(listed_changes(`cause != "start"`).size)
+    for name in ["Te1/0/8", "TenGigabitEthernet1/0/8"] {
+      for search in [
+        "port = '{name}'",
+        "peer_port in ('{name}')",
+        "port like '{name}'",
+        "port >= '{name}' and '{name}' >= port",
+      ] {
+        expect listed_links(search) == [uplink] and listed_links(search, then) == old_links[1..3]
+        expect listed_changes(search).size == 6
+      }
+
+      expect listed_links("device = 'core' and port != '{name}'", then) == [old_links[0]]
+    }
+
+    expect listed_links(`port starts_with "Gigabit"`, then) == [old_links[4]]
+    expect listed_links(`port > "Gi0/0" and port < "Gi0/2"`, then) == old_links[3..]
+  })
+}
+
 test "the upgrade is later than the last change, even if the clock has been set back" {
   with_old_map(() => {
     move_clock(0s - 1h)
