@@ -7,6 +7,7 @@ import ./addresses
 import ./chassis
 import ./port_name
 
+// A search of links or changes has been through either_end.stet, which renames its fields.
 pub fn allowed_in(search: Filter) -> Filter {
   match search {
     :all_of(parts) => :all_of(parts.map(part => allowed_in(part)))
@@ -66,7 +67,7 @@ fn respelled(field: Name, value: Value) -> Value? {
   }
 
   spelling = match field.text {
-    "device" | "peer" | "a_device" | "b_device" => chassis.spelling(typed)
+    "device" | "a_device" | "b_device" | "a_peer" | "b_peer" => chassis.spelling(typed)
     "ip" => addresses.spelling(try addr.parse(typed))
     else => return none
   }
@@ -76,11 +77,11 @@ fn respelled(field: Name, value: Value) -> Value? {
 
 fn port_in(field: Name, value: Value) -> port_name.Parts? {
   :text(typed) = value else return none
-  if field.text is not "port" | "peer_port" | "a_port" | "b_port" { return none }
+  if field.text is not "a_port" | "b_port" { return none }
   port_name.parts_of(typed)
 }
 
 test "a value is respelled on either side of a comparison, and only for a field that needs it" {
-  expect allowed_in(filters.parse(`"::0:1" < ip or port = "::0:1" or "::0:2" = ip`))
-    == filters.parse(`"::1" < ip or port = "::0:1" or ip in ("::0:2", "::2")`)
+  expect allowed_in(filters.parse(`"::0:1" < ip or a_port = "::0:1" or "::0:2" = ip`))
+    == filters.parse(`"::1" < ip or a_port = "::0:1" or ip in ("::0:2", "::2")`)
 }

@@ -3,6 +3,7 @@
 import error
 import filters { Filter, Value }
 import sql { Row }
+import system
 import server/db { Page }
 import server/db_query { Table, column, relation }
 import server/http { SignedIn }
@@ -38,7 +39,7 @@ fn When.time(self) -> Moment? { past_map.parse_time((try @as_of) else "") }
 fn list_links(engineer: SignedIn<Text>, search: Search, when: When, paging: Paging) -> Page<Link> {
   then = when.time()
   filter = either_end.passes(search.parsed("links", then))
-  found = db_query.build("links", filter, [], name => table_for(name, then)).rows<LinkAt>()
+  found = query_for("links", filter, then).rows<LinkAt>()
 
   // db_query's own pages can't go on from a key of over 1,000 bytes once its link has gone.
   turns.as_engineer(engineer, () => {
@@ -53,7 +54,7 @@ data NodeKey is Row { device: Text }
 fn list_nodes(engineer: SignedIn<Text>, search: Search, when: When, paging: Paging) -> Page<Node> {
   then = when.time()
   filter = search.parsed("nodes", then)
-  keys = db_query.build("nodes", filter, [], name => table_for(name, then)).rows<NodeKey>()
+  keys = query_for("nodes", filter, then).rows<NodeKey>()
   found = past_map.nodes(then).where("device in (select found.device from {keys} found)")
   turns.as_engineer(engineer, () => {
     if then is some(time) { past_map.check_history_reaches(time) }
@@ -71,7 +72,7 @@ fn list_addresses(
     fail error.bad_request("as_of is only for /links and /nodes")
   }
 
-  query = db_query.build("addresses", search.parsed("addresses"), [], name => table_for(name))
+  query = query_for("addresses", search.parsed("addresses"))
   turns.as_engineer(engineer, () => query.page<Address>(paging.page()))
 }
 
@@ -80,7 +81,7 @@ data ChangeKey is Row { number: Int }
 // Here too the search only picks the changes. They never alter, so they can be read afterwards.
 fn list_changes(engineer: SignedIn<Text>, search: Search, paging: Paging) -> Page<Change> {
   filter = either_end.passes(search.parsed("changes"), peer_column: "peer")
-  query = db_query.build("changes", filter, [], name => table_for(name))
+  query = query_for("changes", filter)
   turns.as_engineer(engineer, () => {
     keys = query.page<ChangeKey>(paging.page())
     Page { items: history.with_numbers(keys.items.map(key => key.number)), next: keys.next }
@@ -92,7 +93,16 @@ fn Search.parsed(self, table: Str, then: Moment? = none) -> Filter {
   filter = filters.parse(@filter)  // This also limits its depth.
   check_choices([table], filter)
   if then is not none { check_past_addresses(filter) }
-  any_spelling.allowed_in(filter)
+  filter
+}
+
+// Other spellings make a search larger and deeper, so it's held to the limits before they're added.
+fn query_for(table: Str, typed: Filter, then: Moment? = none) -> db_query.Query {
+  from constants
+
+  _ = db_query.build(table, typed, [], name => table_for(name, then))
+  limits = db_query.Limits { max_terms: system.no_limit, max_depth: system.no_limit }
+  db_query.build(table, any_spelling.allowed_in(typed), [], name => table_for(name, then), limits)
 }
 
 // A past address's `device` is only there to join it to its node.

@@ -158,6 +158,28 @@ test "a search that can't be read gets 400" {
   })
 }
 
+test "a search's limits count what was typed, and not the spellings that it's tried in" {
+  with_server(() => {
+    path = each("/links", "/changes")
+    for term in ["port<'Gi1'", "port like 'Ethernet1'", "peer_port='Gi1'"] {
+      for (count, status) in [(250, 200), (251, 400)] {
+        filter = List.filled(count, "{term}").join(" or ")
+        expect ann().get("{path}?filter={filter.percent_encode()}").status() == status
+      }
+    }
+
+    // A name with one spelling shows how deep a search may be.
+    for depth in 1..=60 {
+      statuses = ["1", "Gi1"].map(name => {
+        filter = "not (stale or ".repeat(depth) + "port < '{name}'" + ")".repeat(depth)
+        ann().get("{path}?filter={filter.percent_encode()}").status()
+      })
+
+      expect statuses[0] == statuses[1]
+    }
+  })
+}
+
 test "a state that doesn't exist is refused, and doesn't just find nothing" {
   with_server(() => {
     refused = ann().get("/links?filter={`state = "one-sided"`.percent_encode()}")
