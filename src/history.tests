@@ -262,6 +262,16 @@ test "a time that can't be read is refused, and so is one before the history beg
   })
 }
 
+test "one address and the changes ignore as_of" {
+  with_server(() => {
+    add_device("10.0.0.1", "core", ["2 edge 7"])
+    for path in ["/addresses/10.0.0.1", "/changes"] {
+      given = ann().get("{path}?as_of=yesterday")
+      expect given.status() == 200 and given.body == ann().get(path).body
+    }
+  })
+}
+
 // ## A port's long and short names
 
 const uplink: Str = "core:Te1/0/8 edge:Te1/1/1"
