@@ -35,17 +35,18 @@ fn compare(left: Operand, how: Comparison, right: Operand) -> Filter {
     :less | :at_most | :greater | :at_least => {
       parts = port_in(field, value) else return with_value(left, how, right, whole)
 
-      // A saved long name counts as its short one. That only matters if it has the same word, which
-      // is true of those in this range, since ':' comes after '9'.
-      is_long: Filter = :all_of([
-        :compare(:field(field), :at_least, :value(:text("{parts.kind.long}0"))),
-        :compare(:field(field), :less, :value(:text("{parts.kind.long}:"))),
-      ])
+      short = with_value(left, how, right, :text(parts.short()))
+      long = with_value(left, how, right, :text(parts.long()))
 
-      :any_of([
-        :all_of([is_long, with_value(left, how, right, :text(parts.long()))]),
-        :all_of([:none_of([is_long]), with_value(left, how, right, :text(parts.short()))]),
-      ])
+      // A saved long name counts as its short one. That only matters if it has the same word, and
+      // those all sort after the short names, from this one on.
+      first_long: Operand = :value(:text("{parts.kind.long}0"))
+      is_upper_bound = (how is :less | :at_most) == (left is :field(_))
+      if is_upper_bound {
+        :any_of([short, :all_of([long, :compare(:field(field), :at_least, first_long)])])
+      } else {
+        :any_of([long, :all_of([short, :compare(:field(field), :less, first_long)])])
+      }
     }
   }
 }

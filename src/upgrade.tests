@@ -92,7 +92,9 @@ test "a port's changes and past links from before are found in either spelling" 
     }
 
     expect listed_links(`port starts_with "Gigabit"`, then) == [old_links[4]]
-    expect listed_links(`port > "Gi0/0" and port < "Gi0/2"`, then) == old_links[3..]
+    for search in [`port > "Gi0/0" and port < "Gi0/2"`, `"Gi0/0" < port and "Gi0/2" > port`] {
+      expect listed_links(search, then) == old_links[3..]
+    }
   })
 }
 
