@@ -27,7 +27,7 @@ def table(n, turn):
         return b""
     shift = turn if habit == "moves" else 0
     batch = turn if habit == "new_phones" else 0
-    lines = [(f"p{(p + shift) % 48}", f"phone{p}-{n}-{batch}", "eth0") for p in range(PHONES)]
+    lines = [(f"GigabitEthernet0/{(p + shift) % 48}", f"phone{p}-{n}-{batch}", "eth0") for p in range(PHONES)]
     return reply(f"switch{n}", lines)
 
 
@@ -78,7 +78,7 @@ def seconds_for(path, text, **more):
 MAP_SEARCHES = [
     ("/links", ""),
     ("/links", "stale"),
-    ("/links", 'device = "switch7" and port = "p3"'),
+    ("/links", 'device = "switch7" and port = "Gi0/3"'),
     ("/links", 'node.status = "silent"'),
     ("/links", 'address.ip = "10.0.0.7"'),
     ("/links", 'node.address.any(ip contains ^port)'),
@@ -108,7 +108,7 @@ with running_mapper("1s", Campus):
     for text in [
         'device = "switch7"',
         'device = "phone3-7-0"',
-        'device = "switch7" and port = "p3"',
+        'device = "switch7" and port = "Gi0/3"',
         'peer = "phone3-7-0"',
         'ip = "10.0.0.7"',
         f"number > {last['number'] - 500}",

@@ -16,10 +16,11 @@ for n in range(ROUTER_ADDRESSES):
     replies[f"10.1.0.{n}"] = left_reply
 replies["10.2.0.1"] = reply(right, [(port, left, port) for port in ports])
 
-# A ring, in which each switch is cabled to the 24 on either side.
+# A ring, in which each switch is cabled to the 24 on either side, and writes their ports long.
 for n in range(SWITCHES):
     steps = [step for step in range(-24, 25) if step != 0]
-    lines = [(f"p{step}", f"switch{(n + step) % SWITCHES}", f"p{-step}") for step in steps]
+    lines = [(f"Te{24 + step}", f"switch{(n + step) % SWITCHES}", f"TenGigabitEthernet{24 - step}")
+             for step in steps]
     replies[f"10.0.{n // 256}.{n % 256}"] = reply(f"switch{n}", lines)
 
 link_count = 4096 + SWITCHES * 24
@@ -33,7 +34,8 @@ with running_mapper(os.environ.get("POLL_INTERVAL", "5s")):
     expect_count("/links", "", link_count)
     expect_count("/links", 'state = "one_sided" or stale', 0)
     expect_count("/links", f'device = "{right}"', 4096)
-    expect_count("/links", 'device = "switch7" and port = "p3"', 1)
+    expect_count("/links", 'device = "switch7" and port = "TenGigabitEthernet3"', 1)
+    expect_count("/links", " and ".join(f'port > "Te0/{n}"' for n in range(249)) + ' and device = "switch7"', 47)
     expect_count("/links", 'address.ip = "10.0.0.7"', 48)
 
     mapped = list(every("/changes"))[-1]
