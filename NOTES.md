@@ -104,6 +104,8 @@
 - The history only has what the service does. A node or a link that's edited by hand isn't recorded.
 - With a million changes, each `node` or `address` in a search of a past map adds up to a tenth of a
   second or so. One that names them 25 times takes about 3 seconds, where an `in (…)` is quick.
+- A port name that has two spellings is looked for in both, which takes up to twice as long. With a
+  million changes, a search that reads them all and compares 250 such names by `<` runs out of time.
 - Each change to a node lists all of its addresses, before and after. If one device has more than a
   few thousand, a page of its changes may need a smaller `limit`.
 - /healthz is 200 while the process serves, even if the database is down or no poll is being saved.

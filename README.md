@@ -59,13 +59,38 @@ A poll is `GET /devices/IP/neighbors` at the simulator, and the answer is like t
 A list takes a `filter`, and returns up to 1,000 `items`, or `limit`. If there are more, pass its
 `next` back as `after`.
 
+## Port names
+
+A port's long and short names are one port, at either end of a link, and the map shows the short one.
+
+| Long | Short |
+|-|-|
+| `FastEthernet` | `Fa` |
+| `GigabitEthernet` | `Gi` |
+| `TenGigabitEthernet` | `Te` |
+| `TwentyFiveGigE` | `Twe` |
+| `FortyGigabitEthernet` | `Fo` |
+| `HundredGigE` | `Hu` |
+| `Ethernet` | `Eth` |
+
+A name is long if it begins with one of these long words, in just that case, with a digit from 0 to
+9 straight after. The rest stays as it is, so `GigabitEthernet0/1.100` is `Gi0/1.100`. Any other
+name, such as `gigabitethernet0/1` or `GigabitEthernet 0/1`, has to match exactly.
+
+When this version first starts on a database, it shortens the names in the saved map before it
+serves, also on silent switches. Stop any older copies before that. They can't be started again
+afterwards. The links that this adds, changes or removes are in /changes, with the cause `start`.
+Earlier changes, and the map as of an earlier time, keep their long names, and a search finds those
+in either spelling.
+
 ## Searches
 
 A filter compares fields by `=`, `!=`, `<`, `>`, `in (…)`, `contains`, `starts_with` or `like`, and
 joins those with `and`, `or` and `not`. Text goes in quotes. `contains`, `starts_with` and `like`
 ignore the case of the letters A to Z, and the others compare byte by byte, so `device = "core"`
-doesn't find `Core`. In a `like`, `%` is any run of characters and `_` is any one. A whole MAC or IP
-address can be typed in any spelling, but a part of one has to be written as the lists show it.
+doesn't find `Core`. In a `like`, `%` is any run of characters and `_` is any one. A whole MAC address,
+IP address or port name can be typed in any spelling, but a part of one has to be written as the
+lists show it.
 
 | List | Fields |
 |-|-|
@@ -92,7 +117,7 @@ passes.
 | `at` | When it was saved. The changes of one poll or unregistering share one |
 | `subject`, `kind` | `node` or `link`, and `added`, `changed` or `removed`. A moved cable is a removal and an addition |
 | `before`, `after` | The item as its own list shows it, or null where it wasn't on the map |
-| `cause` | `answer`, `failure`, `unregistered`, or `start` for what was on the map when the history began |
+| `cause` | `answer`, `failure`, `unregistered`, or `start` for what was on the map when the history began, and for shortening its port names |
 | `ip`, `engineer` | The address that was polled or unregistered, and who unregistered it. Otherwise null |
 
 In a search, `state`, `stale` and `status` are the item's after the change, and the `old_` fields
@@ -120,8 +145,9 @@ have no other fields. This shows what was on a port yesterday:
     api -G 127.0.0.1:8080/links --data-urlencode 'as_of=2027-01-06T12:00:00+01:00' \
       --data-urlencode 'filter=device = "001a.2b00.0002" and port = "Gi0/7"'
 
-The history begins when this version first starts on a database. Stop any older copies before that,
-since they would change the map without recording it. They can't be started again afterwards.
+The history begins when a version that keeps one first starts on a database. Stop any older copies
+before that, since they would change the map without recording it. They can't be started again
+afterwards.
 
 ## What's proved, and what's tested
 
@@ -134,6 +160,13 @@ These are proved of the merge (src/topology.stet), for any reports:
 - Marking any reports as failed removes no link, and changes nothing of one but to make it stale. A
   link is stale just when an end that reports it does so only from failing addresses. Nor does it
   add or remove a node, or change anything of one but to make it silent.
+
+These are proved of port names (src/port_name.stet and src/devices.stet). That the code's table has
+the words above is only tested.
+- A long name becomes its short one, and any other name stays as it is. Two names come out the same
+  just when they're equal, or are one port's long and short names.
+- A reply's lines are turned into neighbors with both ports shortened, and none is lost or made up.
+  That the merge is given those neighbors is only tested.
 
 This is proved of comparing saved items with merged ones (src/differences.stet):
 - There's one difference for each item that isn't the same, and no other. It has the item as it was
@@ -163,7 +196,7 @@ These aren't proved, but the database checks them as it commits, and refuses a w
 (src/database.stet):
 - When a report is added, changed or removed, the links at its device are just those that the
   reports give, with the right `reported_by` and `stale`. A write to links or to a report's lines
-  alone, which the service never makes, doesn't set off this check.
+  alone doesn't set off this check. The service only makes one when it shortens a saved map's names.
 - A link's `state` agrees with its `reported_by`, and its ends are nodes.
 - An address that has answered is in its device's node, once, and in no other. A node's `status`
   agrees with its addresses.
@@ -185,11 +218,14 @@ The rest is only tested:
   script which follows `number` misses none. The same tests replay the history, and test/follow.py
   follows two built copies while one is killed.
 - That the map which an older version left is recorded once, when two copies start together.
+- That a saved map's port names are shortened and recorded once, before any poll. Tests compare
+  that with the plain model, and try a sample of crashes and outages as it starts.
 - That a stranger learns nothing of the map, and that no token is logged, saved or sent on.
 
 On four cores, with 5,000 switches and 124,000 links, the first map took a minute and a half, and
 listing all of its links took a second. The checks cost most on a router with many addresses and a
 huge table: one with 30 addresses and 4,096 neighbors, all with the longest ids, took 40 s to map.
+Shortening a saved map of 200,000 links, all with long names, took 20 s at the start.
 
 With 400 switches, 12,000 phones and a million changes (slow/campus.py), polls and present-day
 searches took as long as with a short history. One device's changes and the newest changes took
