@@ -1,6 +1,6 @@
 // This version starts on a map that was saved with long port names.
 import sql
-import server/scenarios { Peers, becomes_true, checkpoint, move_clock, start, wait }
+import server/scenarios { Peers, becomes_true, checkpoint, main_host, move_clock, start }
 import server/test_db
 import ./helpers {
   FakeSimulator, ann, listed_changes, listed_links, save_old_answer, save_old_failure, upgrade,
@@ -160,11 +160,8 @@ test "a map from before the history is recorded as it was, and then shortened" {
 test "whatever fails during the upgrade, it's made whole and once" {
   set_time_limit(15m)
   with_old_map(() => {
-    simulate(() => {
-      start([])
-      wait(1s)
-    })
-
+    // A copy that can't listen exits, and a service is then started again.
+    simulate(() => main_host().start_service("PORT=8090"))
     expect becomes_true(2m, () => ann().get("/changes").end is :status(200))
     expect listed_changes(`cause = "start"`).size == 4
     expect_history_gives_map()
