@@ -151,6 +151,13 @@ afterwards.
 
 ## What's proved, and what's tested
 
+A *report* is the chassis id and the neighbor table that an address last answered with. The *merge*
+turns all the reports into nodes and links.
+
+The proofs are about polls and unregistering. None of them covers what's done to an older version's
+map at the start, which is to begin its history and shorten its port names. That has SQL of its
+own, and is only tested.
+
 These are proved of the merge (src/topology.stet), for any reports:
 - It gives the same nodes and links whatever order the reports are in, and if some are repeated.
 - There's one node for each chassis id that answered or was seen. It lists just the addresses that
@@ -165,31 +172,31 @@ These are proved of port names (src/port_name.stet and src/devices.stet). That t
 the words above is only tested.
 - A long name becomes its short one, and any other name stays as it is. Two names come out the same
   just when they're equal, or are one port's long and short names.
-- A reply's lines are turned into neighbors with both ports shortened, and none is lost or made up.
-  That the merge is given those neighbors is only tested.
+- Each line of a neighbor table has both of its ports shortened, and no line is lost or made up.
+  That those lines then reach the merge is only tested.
 
-This is proved of comparing saved items with merged ones (src/differences.stet):
-- There's one difference for each item that isn't the same, and no other. It has the item as it was
-  saved and as it was merged, and the differences are in order.
+This is proved of working out what has changed (src/differences.stet):
+- Comparing the old nodes or links with the new ones gives one difference for each that isn't the
+  same, and no other. Each has the item before and after, and they come in order.
 
-These are proved of the service around it. A proof sees which functions are called and with what,
-but not what their SQL does.
-- After a change the service merges just the devices that it bears on. That gives the same nodes and
-  links as merging every report would (src/partial_merge.stet). The proof is about a description of
-  the rows that are read and replaced. That the SQL fits it is tested, and partly checked below.
-- A poll only counts as an answer if a whole reply came with the status 200. A failed poll, of any
-  kind, never replaces or removes its address's report, and marks it stale. An answer is saved as
-  it was read.
-- Only saving a poll and unregistering an address call the functions that change a report.
-  Taking an address off the map removes its report, and changes no other.
-- Each change to a report comes after a call for the map's lock, and is followed by a merge of both
-  its old and its new device. That the lock keeps several copies apart is only tested.
-- Each such merge records its changes once, and nothing else calls the function that records them.
-  It's given the same differences and time as the functions that save the new nodes and links, and
-  also the nodes that went with their last link. Choosing what's compared, removing the old links,
-  and turning differences into rows and back are only tested.
-- A poll's changes are given its address, and the cause `failure` just when it failed. Taking an
-  address off the map gives its changes that address and the engineer that it was passed.
+These are proved of the service around it. A proof sees which functions are called, and with what.
+Their SQL, and turning reports, nodes, links and changes into rows and back, are only tested.
+- Merging again just the devices whose reports changed gives the same map as merging every report
+  (src/partial_merge.stet). That's proved of a description of the steps. That the code and its SQL
+  follow it is only tested, and partly checked by the database, as below.
+- A poll only counts as an answer if a whole reply came with the status 200. An answer is saved as
+  its address's report. A failed poll, of any kind, marks that report stale, and never replaces or
+  removes it.
+- Only a poll or an unregistering changes a report. Unregistering removes that address's report, and
+  changes no other.
+- Both ask for the map's lock before they change a report, and then merge its old and its new device
+  again. That the lock keeps several copies apart is only tested.
+- Each such merge records its changes once, and nothing else records any. It records the same
+  differences that it saves, at the same time, and also the nodes that went with their last link.
+  Choosing which items to compare, and removing the old links, are only tested.
+- A poll's changes have its address, and the cause `failure` just when it failed. An unregistering's
+  have the cause `unregistered`, its address and its engineer. That a `DELETE` unregisters the
+  address that it names, in its caller's name, is only tested.
 - Every route but /healthz needs a credential. That only the listed tokens pass is only tested.
 
 These aren't proved, but the database checks them as it commits, and refuses a write that breaks one
@@ -206,7 +213,9 @@ These aren't proved, but the database checks them as it commits, and refuses a w
   node silent.
 
 The rest is only tested:
-- Reading a reply, its limits, which failure a poll shows, and respelling addresses.
+- Reading a reply, its limits, and which failure a poll shows.
+- That a MAC address's spellings are one chassis id, that an IP address's are one address, and that
+  no others are taken for one.
 - The schedule and `POLL_INTERVAL`, also with 300 devices hanging at once, or 40 slow requests.
 - That one engineer's slow requests don't hold up another's, though a removal waits for any
   other. Four engineers' slow searches can still use up the connections for requests.
