@@ -26,7 +26,7 @@
 - Input: 100 addresses and `POLL_INTERVAL=1s`. The simulator answers every request that it reads
   with 200 and the same table, and closes a connection that has been idle for 1.5 s, as HTTP lets a
   server do. It was Python's `http.server`, with HTTP/1.1 and the handler's `timeout = 1.5`.
-- Right: no change after the first polls. No device stopped answering, and none was even asked.
+- Right: no change after the first polls. Every device answered whenever it was asked.
 - Seen: in 2 minutes and about 8,000 polls, a node went `silent` 16 times, with the cause `failure`.
   Those changes are kept for good, and `status = "silent"` on /changes finds them. The log says
   "the connection was closed or reset without a response".
@@ -45,8 +45,8 @@ Each is as NOTES.md or README.md says, but could hurt a user.
 - **A script that follows /changes can get stuck.** With 2,000 long IPv6 addresses on one device, a
   page of its changes gets 507 at the default `limit`, and needs a smaller one. 1,500 were fine.
   NOTES.md says "more than a few thousand".
-- **An old map looks current.** While no poll could be saved, /healthz was 200, and /nodes still
-  showed a dead device as `answering`.
+- **An old map looks current.** With the addresses' table locked, so that no poll could be saved,
+  /healthz was 200, and /nodes answered as usual.
 - **Hung devices delay the rest.** With 1,500 of them and `POLL_INTERVAL=1m`, a healthy address had
   waited 3 minutes for a poll when the trial ended.
 - **Some healthy cables still show as two one-sided links.** That happens if one end writes a chassis
