@@ -154,9 +154,8 @@ afterwards.
 A *report* is the chassis id and the neighbor table that an address last answered with. The *merge*
 turns all the reports into nodes and links.
 
-The proofs are about polls and unregistering. None of them covers what's done to an older version's
-map at the start, which is to begin its history and shorten its port names. That has SQL of its
-own, and is only tested.
+No proof covers the upgrade of an older version's map, which begins its history and shortens its
+port names. That has SQL of its own, and is only tested. So the proved rules below leave it out.
 
 These are proved of the merge (src/topology.stet), for any reports:
 - It gives the same nodes and links whatever order the reports are in, and if some are repeated.
