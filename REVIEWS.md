@@ -70,3 +70,69 @@ All of it was against the built program, on Postgres 15.
 - Each search limit's edge, odd times and numbers, NUL, and one list's `next` given to another.
 - 5,000 switches with 120,000 links, 300 switches that share a chassis id, and searches of a million
   changes.
+
+## 2027-01-07, a second review, at 727033a
+
+The code is as it was for the review above. Its three bugs are still open, and aren't repeated here.
+
+### Bugs, worst first
+
+**1. A shorter `POLL_INTERVAL` misses the addresses that have waited longest.**
+- Input: start with `POLL_INTERVAL=3m`. Register 10.0.0.1, and 30 s later 10.0.0.2. At 125 s, stop
+  the service, and start it with `POLL_INTERVAL=1m`.
+- Right: both are polled at once, since both have waited over a minute. NOTES.md says that a shorter
+  interval "also applies to the addresses that are already waiting".
+- Seen: 10.0.0.2 was polled at 125 s. 10.0.0.1, which had waited longer, sat out all of the old
+  interval, and was polled at 181 s. Going from `60s` to `20s` did the same.
+- In both trials, the late poll came within one new interval of the restart.
+
+**2. Very minor: `at <` misses changes if its time is finer than a microsecond.**
+- Input: with five changes at `2027-01-07T20:42:13.263788Z`, search /changes for
+  `at < 2027-01-07T20:42:13.2637885Z`.
+- Right: those five, which are earlier, or else 400.
+- Seen: 200, with none.
+
+### For the owner to decide
+None of these is counted as a bug, and most follow from NOTES.md or README.md. Each could hurt a user.
+- **A date means midnight in UTC, and not the day.** With 26 changes on 7 January, `at = 2027-01-07`
+  and `at >= 2027-01-06 and at <= 2027-01-07` both found none. README.md doesn't mention dates.
+- **Each `address` in a search may be a different one of a device's.** With 10.0.0.2 answering and
+  10.0.0.3 failing on one switch, `address.ip = "10.0.0.2" and address.status = "failing"` finds that
+  switch, and so does `address.ip != "10.0.0.2"`. `address.any(ip = … and status = …)` asks about one
+  address, but README.md doesn't give it.
+- **A range of addresses goes by their text.** `ip >= "10.0.0.1" and ip <= "10.0.0.50"` finds
+  10.0.0.100, and leaves out 10.0.0.7.
+- **A misspelled `as_of` passes off the present as the past.** `/links?asof=2020-01-01T00:00:00Z` gets
+  200, with today's map.
+- **One neighbor can make a healthy switch silent.** When a camera's `remote_port` was blank, its
+  switch showed as `silent`, and the switch's confirmed link to a router as stale.
+- **A dead router never shows as silent if its only address moves to a standby.** Once that address
+  answered as the standby, and the switch no longer saw the router, it left the map with its links.
+  `status = "silent"` found no change.
+- **After a backup is restored, change numbers are given out again.** Changes 30 and 31, listed after
+  a `pg_dump`, were different changes once it had been restored. A script that follows `number > 31`
+  would miss them. Neither README.md nor NOTES.md mentions a restore.
+- **A database clock that was once ahead misdates changes until that time comes.** To stand in for
+  one, `history.last_at` was set a day ahead by hand. The next change's `at` was then tomorrow, and an
+  `as_of` an hour from now showed a link that had already gone.
+
+### What else was tried, and held
+All of it was against the built program, on Postgres 15. A database whose collation isn't C, and a
+crash of Postgres itself, weren't tried.
+- A copy frozen during a poll, and woken after another had saved a newer answer. The old answer
+  wasn't saved. Freezes of 6 s made no device silent.
+- The database cut off for 150 s, and hung for 70 s, while 200 switches changed. The map caught up in
+  2 s and 31 s, and none went silent. A restored dump gave the same map and changes.
+- The project's own simulator, with 5,000 switches, and with `POLL_INTERVAL=5m`, which is its idle
+  limit. No healthy device failed. Its file was also reached through a link, replaced and cut short.
+  While it's cut short, every device is silent.
+- 1,000 registrations at once, and then 1,000 removals. One engineer's 100 blocked searches took four
+  connections, and didn't delay another engineer.
+- A three-switch network that then gained 20 routers with 4,096 neighbors each. Mapping, replacing,
+  silencing and removing those each took under 16 s. Also 180 devices with replies of 4 MB.
+- A campus with two cores, where a quarter of the switches flapped up to a million changes, and all
+  went dark at once. Searches with at most one `node` or `address` took up to a second, now or in the
+  past. With 5,000 switches they took up to 1.4 s.
+- `SQL_POOL` from 1 to 4, a `SIMULATOR_URL` with a path and a query, two tokens for one engineer, 15
+  odd addresses, repeated parameters, and about 45 odd or mistyped searches. Replies that were
+  chunked, HTTP/1.0, after a 103, or with a byte order mark or extra fields.
