@@ -59,3 +59,7 @@ test "only a 200 is an answer" {
 test "a poll that runs out of time partway through the table has timed out" {
   expect poll_ending(:truncated(200, :timed_out)) == :failed(:timed_out)
 }
+
+test "a poll that this process had no socket for says nothing about the device" {
+  expect poll_ending(:not_sent(:too_many)) fails error.Error { status: 503, .. }
+}

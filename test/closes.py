@@ -1,11 +1,19 @@
 #!/usr/bin/env python3
-"""A simulator may close a connection between requests, and that fails no poll."""
-import collections, os, select, time
+"""However a simulator ends a connection between requests, that fails no poll. Each connection draws
+how many requests it answers, and when and how it then ends, with no warning."""
+import collections, os, random, select, socket, struct, time
 from harness import Simulator, call, count, expect_count, reply, running_mapper, wait_until
 
 IPS = [f"10.0.0.{n}" for n in range(1, 101)]
 ROUNDS = int(os.environ.get("ROUNDS", 8))
 
+# This one needs most of a poll's time.
+SLOW_IP = "10.0.1.1"
+
+WHEN = os.environ.get("WHEN", "at_once when_asked_again when_idle").split()
+HOW = os.environ.get("HOW", "close reset half_close send_408").split()
+
+draw = random.Random(1)
 answers = collections.Counter()
 trouble = None
 
@@ -17,26 +25,46 @@ class Closing(Simulator):
         if trouble:
             return
 
-        # It doesn't say that it will close, and does so as soon as more bytes come.
-        self.handle_one_request()
-        select.select([self.connection], [], [], 60)
+        when = draw.choice(WHEN)
+        for left in reversed(range(draw.choice([1, 1, 2, 5]))):
+            self.handle_one_request()
+            if not self.raw_requestline:
+                return
+            wait = {"at_once": 60 if left else 0, "when_asked_again": 60, "when_idle": draw.uniform(0, 1.5)}
+            if not select.select([self.connection], [], [], wait[when])[0]:
+                break
+
+        self.end(draw.choice(HOW))
+
+    def end(self, how):
+        if how == "reset":
+            self.connection.setsockopt(socket.SOL_SOCKET, socket.SO_LINGER, struct.pack("ii", 1, 0))
+            self.rfile.close()
+            self.connection.close()
+        elif how == "half_close":
+            self.connection.shutdown(socket.SHUT_WR)
+            time.sleep(6)
+        elif how == "send_408":
+            self.wfile.write(b"HTTP/1.1 408 Request Timeout\r\ncontent-length: 0\r\n\r\n")
 
     def do_GET(self):
+        if self.ip() == SLOW_IP:
+            time.sleep(3)
         super().do_GET()
         answers[self.ip()] += 1
 
 
 with running_mapper("1s", Closing):
-    for n, ip in enumerate(IPS):
+    for n, ip in enumerate(IPS + [SLOW_IP]):
         Simulator.replies[ip] = reply(f"switch{n}", [("1", f"phone{n}", "eth0")])
         call("/addresses", {"ip": ip})
 
     wait_until(f"each has answered {ROUNDS} times", lambda: min(answers[ip] for ip in IPS) >= ROUNDS)
     expect_count("/changes", 'cause = "failure"', 0)
-    expect_count("/addresses", 'status = "answering"', len(IPS))
+    expect_count("/addresses", 'status = "answering"', len(IPS) + 1)
 
     # No reply on a new connection is still a failure.
-    for ip in IPS[1:]:
+    for ip in IPS[1:] + [SLOW_IP]:
         call(f"/addresses/{ip}", method="DELETE")
     trouble = "closes"
     wait_until("it's unreachable", lambda: count("/addresses", 'failure = "unreachable"') == 1)
