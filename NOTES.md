@@ -22,6 +22,7 @@
 10. A cable is one link, whether each end uses a port's long name or its short one. README.md has
     the table.
 11. No other two names are taken for one port.
+12. A device that answers whenever it's asked is never recorded as failing.
 
 ## Other rules
 - The service asks a simulator over HTTP for the device at each address, and never connects to the
@@ -49,6 +50,9 @@
   that reports it still does so on another address.
 - A poll fails if it takes over 5 seconds or its status isn't 200. So if the simulator is down,
   every device is silent.
+- If a poll's connection is closed with no reply, or with a 408, the device is asked once more on a
+  new connection, within the same 5 seconds. That decides the poll, even if the first was new too.
+- A poll that the service has no socket left for isn't a failure. It's tried again later.
 - A failure is `timed_out` if the 5 seconds run out, even partway through a reply. It's `bad_reply`
   if the table is bad or breaks off, and `unreachable` if there's no reply or another status.
 - A reply is bad as a whole if it's over 4 MiB, lacks `neighbors` or has more than 4,096, or has an

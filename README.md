@@ -213,6 +213,7 @@ These aren't proved, but the database checks them as it commits, and refuses a w
 
 The rest is only tested:
 - Reading a reply, its limits, and which failure a poll shows.
+- That no poll fails because the simulator closed a connection between requests (test/closes.py).
 - That a MAC address's spellings are one chassis id, that an IP address's are one address, and that
   no others are taken for one.
 - The schedule and `POLL_INTERVAL`, also with 300 devices hanging at once, or 40 slow requests.

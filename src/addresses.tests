@@ -1,7 +1,7 @@
 import tasks
 import server/scenarios {
-  Peers, anonymous, becomes_true, checkpoint, kill, move_clock, run_command, set_peer, start,
-  start_command, wait,
+  FakeResponse, Peers, anonymous, becomes_true, checkpoint, kill, move_clock, run_command, set_peer,
+  start, start_command, wait,
 }
 import ./helpers {
   FakeSimulator, ann, register, wait_for_first_polls, wait_for_next_polls, with_server,
@@ -210,5 +210,17 @@ test "polling goes on after the database has been down" {
     set_peer("sql", :ok)
     Peers.answer("10.0.0.1", "x", [])
     expect becomes_true(1m, () => ann().get("/addresses/10.0.0.1").contains("answering"))
+  })
+}
+
+test "a poll that's asked once more still has 5 seconds in all" {
+  with_server(() => {
+    (delay_ms, failure) = each((2000, "unreachable"), (3000, "timed_out"), (4999, "timed_out"))
+    Peers.replies["10.0.0.1"] = FakeResponse { status: 0, delay_ms }
+    since = checkpoint()
+    _ = register("10.0.0.1")
+    expect becomes_true(1s, () => not since.outgoing_calls("GET").is_empty())
+    wait(5100ms)
+    expect shown("10.0.0.1", "failure") == failure
   })
 }

@@ -8,12 +8,14 @@ import ./chassis
 import ./port_name
 import ./topology { End, Neighbor, Report }
 
+const poll_time = 5s
+
 // The simulator answers for the device at each management address.
 pub type Devices { simulator: web.Client }
 
 pub fn from_settings() -> Devices {
   url = settings.url("SIMULATOR_URL") else fail settings.invalid("SIMULATOR_URL", "is required")
-  Devices { simulator: web.Client { site: web.site(url), timeout: 5s } }
+  Devices { simulator: web.Client { site: web.site(url), timeout: poll_time } }
 }
 
 pub type Failure = unreachable | timed_out | bad_reply
@@ -46,15 +48,36 @@ pub fn Devices.poll(self, address: Str) -> Outcome {
 
   claim before web.Client.send(_, _, call) { not call.truncate_body and not call.status_only }
 
-  request = web.Request { max_body: max_reply_bytes }
-  match @simulator.send("/devices/{address}/neighbors", request) {
+  began = Clock.monotonic()
+  var sent = ask(@simulator, address)
+
+  // A server may close a kept connection just as it's used again, so only a new one can show that a
+  // device is down. Giving every poll a new one would overflow a server's short queue of them.
+  if looks_closed(sent) {
+    left = poll_time - (Clock.monotonic() - began)
+    if left <= 0s { return :failed(:timed_out) }
+    network = web.Network { reuse: :never }
+    sent = ask(web.Client { site: @simulator.site, timeout: left, network }, address)
+  }
+
+  match sent {
     :response(response) if response.status == 200 => read_reply(address, response.body)
+    :not_sent(:too_many) => fail error.unavailable("there's no socket left for the poll")
     :response(_) | :not_sent(_) | :lost(_) => :failed(:unreachable)
     :timed_out | :truncated(_, :timed_out | :stalled | :out_of_time) => :failed(:timed_out)
     :too_large(_, _) | :truncated(_, _) => :failed(:bad_reply)
     :canceled(_) => fail error.unavailable("the poll was canceled")
     :invalid(why) => panic("a poll of an IP address is a valid request: {why}")
   }
+}
+
+fn ask(simulator: web.Client, address: Str) -> web.SendResult {
+  simulator.send("/devices/{address}/neighbors", web.Request { max_body: max_reply_bytes })
+}
+
+// Some servers write a 408 as they close an idle connection.
+fn looks_closed(sent: web.SendResult) -> Bool {
+  sent is :lost(_) | :not_sent(:peer_closed) or sent.status() == 408
 }
 
 // One bad line fails the whole reply, since skipping it would take its link off the map.

@@ -1,7 +1,9 @@
 fn poll_answered_by(status: u16, body: Str) -> Outcome { poll_ending(web.reply(status, body)) }
 
-fn poll_ending(take result: web.SendResult) -> Outcome {
-  var http = web.FakeHttp { replies: [result] }
+fn poll_ending(take result: web.SendResult) -> Outcome { poll_getting([result]) }
+
+fn poll_getting(take replies: List<web.SendResult>) -> Outcome {
+  var http = web.FakeHttp { replies }
   devices = Devices { simulator: web.Client { site: web.site("https://simulator.example") } }
   with Http = edit http { devices.poll("10.0.0.1") }
 }
@@ -62,4 +64,12 @@ test "a poll that runs out of time partway through the table has timed out" {
 
 test "a poll that this process had no socket for says nothing about the device" {
   expect poll_ending(:not_sent(:too_many)) fails error.Error { status: 503, .. }
+}
+
+test "a poll whose connection was closed is asked once more, and no other is" {
+  closed: web.SendResult = each(:lost(:no_response), :not_sent(:peer_closed), web.reply(408))
+  answer = web.reply(200, reply_with(good_line))
+  expect poll_getting([closed, answer]) is :answered(_)
+  expect poll_getting([closed, closed, answer]) == :failed(:unreachable)
+  expect poll_getting([web.reply(503), answer]) == :failed(:unreachable)
 }

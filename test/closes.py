@@ -19,16 +19,13 @@ trouble = None
 
 
 class Closing(Simulator):
-    def handle(self):
-        if trouble == "holds":
-            time.sleep(10)
-        if trouble:
-            return
+    disable_nagle_algorithm = True  # or a reset could discard the end of a reply that hadn't left
 
+    def handle(self):
         when = draw.choice(WHEN)
         for left in reversed(range(draw.choice([1, 1, 2, 5]))):
             self.handle_one_request()
-            if not self.raw_requestline:
+            if trouble or not self.raw_requestline:
                 return
             wait = {"at_once": 60 if left else 0, "when_asked_again": 60, "when_idle": draw.uniform(0, 1.5)}
             if not select.select([self.connection], [], [], wait[when])[0]:
@@ -48,6 +45,8 @@ class Closing(Simulator):
             self.wfile.write(b"HTTP/1.1 408 Request Timeout\r\ncontent-length: 0\r\n\r\n")
 
     def do_GET(self):
+        if trouble:
+            return time.sleep(10 if trouble == "holds" else 0)
         if self.ip() == SLOW_IP:
             time.sleep(3)
         super().do_GET()
