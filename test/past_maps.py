@@ -1,0 +1,43 @@
+#!/usr/bin/env python3
+"""Times searches of a past map of 400 switches and 12,000 phones."""
+import os, subprocess, time
+from harness import Simulator, call, count, every, reply, running_mapper, search, wait_until
+
+IPS = [f"10.0.{n // 256}.{n % 256}" for n in range(400)]
+
+
+def psql(statement):
+    subprocess.run(["psql", os.environ["DATABASE_URL"], "-qc", statement], check=True)
+
+
+def search_within(seconds, path, text, as_of):
+    """Other scripts run beside this one, so the quickest of three tries counts."""
+    for _ in range(3):
+        start = time.monotonic()
+        found = search(path, text, as_of=as_of)["items"]
+        took = time.monotonic() - start
+        if took < seconds:
+            return found
+    raise AssertionError(f"{took:.1f} s for {path} {text[:100]}")
+
+
+def search_by_addresses(as_of):
+    for size, seconds in [(2, 1), (10, 3), (25, 3)]:
+        text = " or ".join(f'address.ip = "{ip}"' for ip in IPS[:size])
+        assert len(search_within(seconds, "/links", text, as_of)) == 30 * size
+        assert len(search_within(seconds, "/nodes", text, as_of)) == size
+    assert len(search_within(1, "/links", 'node.status = "silent" or address.ip = "10.0.0.1"', as_of)) == 30
+
+
+with running_mapper("24h"):
+    for n, ip in enumerate(IPS):
+        Simulator.replies[ip] = reply(f"switch{n}", [(f"Gi0/{p}", f"phone{p}-{n}", "eth0") for p in range(30)])
+        call("/addresses", {"ip": ip})
+
+    wait_until("all have answered", lambda: count("/addresses", 'status != "answering"') == 0)
+    changes = list(every("/changes"))
+    assert len(changes) == 24_400
+    search_by_addresses(changes[-1]["at"])
+
+    psql("analyze node, link, change")  # as Postgres does by itself within a quiet minute
+    search_by_addresses(changes[-1]["at"])
