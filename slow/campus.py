@@ -10,6 +10,7 @@ It takes several minutes. From the project's top, with a DATA that hasn't been u
 import os, statistics, sys, time
 sys.path.insert(0, os.path.join(os.path.dirname(__file__), "..", "test"))
 from harness import Simulator, call, count, reply, running_mapper, search, wait_until
+from past_searches import check_searches
 
 SWITCHES, PHONES = 400, 30
 IPS = [f"10.0.{n // 256}.{n % 256}" for n in range(SWITCHES)]
@@ -124,5 +125,6 @@ with running_mapper("1s", Campus):
         as_of = change["at"]
         assert (count("/nodes", as_of=as_of), count("/links", as_of=as_of)) == (nodes, links)
         slow += [(*it, as_of) for it in MAP_SEARCHES if seconds_for(*it, as_of=as_of) > 1]
+        check_searches(as_of)
 
     assert not slow, slow

@@ -1,24 +1,14 @@
 #!/usr/bin/env python3
 """Times searches of a past map of 400 switches and 12,000 phones."""
-import os, subprocess, time
-from harness import Simulator, call, count, every, reply, running_mapper, search, wait_until
+import os, subprocess
+from harness import Simulator, call, count, every, reply, running_mapper, wait_until
+from past_searches import check_searches, search_within
 
 IPS = [f"10.0.{n // 256}.{n % 256}" for n in range(400)]
 
 
 def psql(statement):
     subprocess.run(["psql", os.environ["DATABASE_URL"], "-qc", statement], check=True)
-
-
-def search_within(seconds, path, text, as_of):
-    """Other scripts run beside this one, so the quickest of three tries counts."""
-    for _ in range(3):
-        start = time.monotonic()
-        found = search(path, text, as_of=as_of)["items"]
-        took = time.monotonic() - start
-        if took < seconds:
-            return found
-    raise AssertionError(f"{took:.1f} s for {path} {text[:100]}")
 
 
 def search_by_addresses(as_of):
@@ -37,7 +27,9 @@ with running_mapper("24h"):
     wait_until("all have answered", lambda: count("/addresses", 'status != "answering"') == 0)
     changes = list(every("/changes"))
     assert len(changes) == 24_400
+    check_searches(changes[-1]["at"])
     search_by_addresses(changes[-1]["at"])
 
     psql("analyze node, link, change")  # as Postgres does by itself within a quiet minute
+    check_searches(changes[-1]["at"])
     search_by_addresses(changes[-1]["at"])
