@@ -226,6 +226,7 @@ The rest is only tested:
 - That replaying the changes gives the map, that `as_of` gives the map of that time, and that a
   script which follows `number` misses none. The same tests replay the history, and test/follow.py
   follows two built copies while one is killed.
+- How long a search of a past map by nodes and addresses takes (test/past_maps.py).
 - That the map which an older version left is recorded once, when two copies start together.
 - That a saved map's port names are shortened and recorded once, before any poll. Tests compare
   that with the plain model, and try a sample of crashes and outages as it starts.

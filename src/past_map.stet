@@ -3,6 +3,7 @@
 import error
 import sql { Row }
 import time { Timestamp }
+import server/db
 import ./history
 import ./saved_map { Link, Node }
 
@@ -19,9 +20,25 @@ pub fn parse_time(as_of: Str) -> Moment {
   parsed.moment()
 }
 
-pub fn check_history_reaches(then: Moment) {
+// Reads a page of what a search found in the map at a time, or for none, as it is now.
+pub inline fn page<R: Row>(
+  as_of: Moment?,
+  found: any sql.Readable,
+  order: sql.Order<R>,
+  wanted: db.PageRequest,
+) -> db.Page<R> {
+  then = as_of else return db.page<R>(found, order, wanted)
   began_at = history.began_at()
   if then < began_at { fail error.bad_request("the history began at {began_at}") }
+
+  // Postgres can't tell how large a past map is. Guessing high, it spends seconds compiling a query
+  // that runs in milliseconds. Guessing low, it reads every node again for each row of a join.
+  db.snapshot(tx => {
+    _ = tx.one<Text>(
+      "select set_config('jit', 'off', true) || set_config('enable_nestloop', 'off', true)"
+    )
+    tx.page<R>(found, order, wanted)
+  })
 }
 
 // ## The rows at a time, or for none, as they are now

@@ -43,8 +43,7 @@ fn list_links(engineer: SignedIn<Text>, search: Search, when: When, paging: Pagi
 
   // db_query's own pages can't go on from a key of over 1,000 bytes once its link has gone.
   turns.as_engineer(engineer, () => {
-    if then is some(time) { past_map.check_history_reaches(time) }
-    db.page<Link>(found, "a_device, a_port, b_device, b_port", paging.page())
+    past_map.page<Link>(then, found, "a_device, a_port, b_device, b_port", paging.page())
   })
 }
 
@@ -56,10 +55,7 @@ fn list_nodes(engineer: SignedIn<Text>, search: Search, when: When, paging: Pagi
   filter = search.parsed("nodes", then)
   keys = query_for("nodes", filter, then).rows<NodeKey>()
   found = past_map.nodes(then).where("device in (select found.device from {keys} found)")
-  turns.as_engineer(engineer, () => {
-    if then is some(time) { past_map.check_history_reaches(time) }
-    db.page<Node>(found, "device", paging.page())
-  })
+  turns.as_engineer(engineer, () => past_map.page<Node>(then, found, "device", paging.page()))
 }
 
 fn list_addresses(
