@@ -98,6 +98,8 @@
 - With 400 switches, 12,000 phones and a million changes, polls and present-day searches are about
   as fast as with none. One device's changes, the newest changes and a page of a past map each come
   within about a second.
+- At that size, a search of a past map by two addresses takes under a second, and one by 25 about 3
+  seconds at most. That goes for a new map, a quiet one, and one with a million changes.
 
 ### Known limits
 - A device may be of any size, but each change merges all of its links again, while other changes
@@ -107,7 +109,7 @@
   may wait 3 minutes for a poll.
 - The history only has what the service does. A node or a link that's edited by hand isn't recorded.
 - With a million changes, each `node` or `address` in a search of a past map adds up to a tenth of a
-  second or so. One that names them 25 times takes about 3 seconds, where an `in (…)` is quick.
+  second or so. Those that are joined by `or` count as one.
 - A port name that has two spellings is looked for in both, which takes up to twice as long. With a
   million changes, a search that reads them all and compares 250 such names by `<` runs out of time.
 - Each change to a node lists all of its addresses, before and after. If one device has more than a

@@ -97,8 +97,10 @@ fn query_for(table: Str, typed: Filter, then: Moment? = none) -> db_query.Query 
   from constants
 
   _ = db_query.build(table, typed, [], name => table_for(name, then))
+  var filter = any_spelling.allowed_in(typed)
+  if then is not none { filter = past_map.with_fewer_reads(filter) }
   limits = db_query.Limits { max_terms: system.no_limit, max_depth: system.no_limit }
-  db_query.build(table, any_spelling.allowed_in(typed), [], name => table_for(name, then), limits)
+  db_query.build(table, filter, [], name => table_for(name, then), limits)
 }
 
 // A past address's `device` is only there to join it to its node.
