@@ -1,5 +1,7 @@
 // A list never passes over a parameter that no list has.
-import server/scenarios { Peers, anonymous }
+import json
+import random { Rng }
+import server/scenarios { Peers, anonymous, served_routes }
 import ./helpers { FakeSimulator, ann, register, wait_for_first_polls, with_server }
 
 with scenarios, Peers = FakeSimulator {}
@@ -35,5 +37,74 @@ test "a list's own parameters may be empty, and the other routes ignore any" {
 
     expect ann().post("/addresses?x=1", `{"ip":"10.0.0.2"}`).status() == 201
     expect ann().delete("/addresses/10.0.0.2?x=1").status() == 204
+  })
+}
+
+// ## Drawn parameters
+
+// /links refuses each of these values, which shows that the parameter was read.
+const telling: List<(Text, Text)> = [
+  ("filter", "("),
+  ("limit", "0"),
+  ("after", "nonsense"),
+  ("as_of", "yesterday"),
+]
+
+// One of the four names, often with a character added, dropped or changed.
+fn random_name(edit rng: Rng) -> Text {
+  name = telling[rng.below(telling.size)].0
+  at = rng.below(name.size)
+  others: List<Text> = ["", " ", "s", "_", ".", "[]", ";", "&", "=", "?", "%", "é", "\u{0}"]
+  other = others[rng.below(others.size)]
+  match rng.below(6) {
+    0 => name[..at] + other + name[at..]
+    1 => name[..at] + other + name[at + 1..]
+    2 => name[..at] + name[at..].upper_ascii()
+    3 => name + other
+    4 => other
+    else => name
+  }
+}
+
+// Escapes the bytes that need it, and some that don't.
+fn escaped(edit rng: Rng, name: Str) -> Text {
+  var text = ""
+  for byte in name.bytes {
+    is_plain = byte.is_letter() and rng.below(4) > 0
+    text += if is_plain { "{Char(byte)}" } else { "%{Int(byte).hex(2)}" }
+  }
+
+  text
+}
+
+// This finds the lists itself, so it covers any that's added later.
+test "a list answers only if it has every parameter that it's given" {
+  with_server(() => {
+    lists = served_routes()
+      .filter(((method, path)) => method == "GET" and ann().get(path).contains(`"items"`))
+      .map(route => route.1)
+    expect lists.size >= 4
+
+    var rng = random.new(1)
+    for _ in 0..300 {
+      name = random_name(edit rng)
+      if telling.first_where(it => it.0 == name) is some((_, value)) {
+        target = "/links?{escaped(edit rng, name)}={value}"
+        expect (target, ann().get(target).status()) == (target, 400)
+        expect ann().get(target).body == ann().get("/links?{name}={value}").body
+        continue
+      }
+
+      value = ["=", "=1", if name.is_empty() { "=?" } else { "" }][rng.below(3)]
+      var pairs: List<Text> = ["limit=5", "filter=", "", escaped(edit rng, name) + value]
+      rng.shuffle(edit pairs)
+      for path in lists {
+        target = "{path}?{pairs.join("&")}"
+        refused = ann().get(target)
+        expect (target, refused.status()) == (target, 400)
+        named = json.parse(refused.body).at("field").opt_text() else ""
+        expect (target, named) == (target, name)
+      }
+    }
   })
 }
