@@ -23,6 +23,7 @@
     the table.
 11. No other two names are taken for one port.
 12. A device that answers whenever it's asked is never recorded as failing.
+13. A list never passes over a parameter that no list has.
 
 ## Other rules
 - The service asks a simulator over HTTP for the device at each address, and never connects to the
@@ -71,8 +72,7 @@
 - A search of links or changes may have 250 comparisons, and one of links may name `node` or
   `address` 25 times. The other lists allow twice that. An `in (…)` counts once, however long it is.
 - A search by `<` or `>` with a long or a short port name goes by short names, also in the history.
-- A list ignores parameters that it doesn't have, so `/links?state=one_sided` lists every link.
-  /changes and `GET /addresses/IP` ignore `as_of`.
+- /changes ignores `as_of`, and the routes that aren't lists ignore every parameter.
 - Without `as_of`, each page of a list shows the map as it is when that page is asked for.
 
 ### The history

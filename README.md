@@ -57,7 +57,8 @@ A poll is `GET /devices/IP/neighbors` at the simulator, and the answer is like t
 | `GET /changes` | Every change to a node or a link, oldest first |
 
 A list takes a `filter`, and returns up to 1,000 `items`, or `limit`. If there are more, pass its
-`next` back as `after`.
+`next` back as `after`. /links and /nodes also take `as_of`. A parameter with any other name gets
+400, even if it's empty.
 
 ## Port names
 
@@ -220,6 +221,7 @@ The rest is only tested:
 - That one engineer's slow requests don't hold up another's, though a removal waits for any
   other. Four engineers' slow searches can still use up the connections for requests.
 - Searches and their pages, on fixed cases, and on random ones against a plain model.
+- That a list refuses a parameter that no list has.
 - That the lists show the saved map, and that a device which nobody sees any more leaves it. Tests
   compare them with a plain model of the whole network, and try a sample of races, crashes and
   outages. Some run two copies of the service on one database.

@@ -4,6 +4,7 @@ import error
 import filters { Filter, Value }
 import sql { Row }
 import system
+import url
 import server/db { Page }
 import server/db_query { Table, column, relation }
 import server/http { SignedIn }
@@ -28,6 +29,28 @@ pub fn add_routes(edit router: http.Router<Text>) {
 
 type Paging = owned.Wanted<1000>
 
+// The other inputs ignore a name that isn't theirs, so `?asof=…` would give today's map. A list
+// takes this before them, so that a misspelling is the first thing that its caller is told of.
+data NoOtherParameters {}
+
+NoOtherParameters is http.Input {
+  source = :request
+
+  fn read(request: http.Request, _name: Str) -> NoOtherParameters {
+    (_, query) = request.target().cut('?')
+    for parameter in url.parse_query(query else "") {
+      if parameter.name is not "filter" | "limit" | "after" | "as_of" {
+        refusal = error.bad_request(
+          "a list only takes filter, limit and after, and as_of for /links and /nodes"
+        )
+        fail error.with_field(refusal, parameter.name)
+      }
+    }
+
+    NoOtherParameters {}
+  }
+}
+
 data Search is http.Query { filter: Text = "" }
 
 // An empty `as_of` isn't taken for a missing one, which would pass off the present as the past.
@@ -36,7 +59,13 @@ data When is http.Query { as_of: Text?? = none }
 // Returns none for the present.
 fn When.time(self) -> Moment? { past_map.parse_time((try @as_of) else "") }
 
-fn list_links(engineer: SignedIn<Text>, search: Search, when: When, paging: Paging) -> Page<Link> {
+fn list_links(
+  engineer: SignedIn<Text>,
+  _: NoOtherParameters,
+  search: Search,
+  when: When,
+  paging: Paging,
+) -> Page<Link> {
   then = when.time()
   filter = either_end.passes(search.parsed("links", then))
   found = query_for("links", filter, then).rows<LinkAt>()
@@ -50,7 +79,13 @@ fn list_links(engineer: SignedIn<Text>, search: Search, when: When, paging: Pagi
 data NodeKey is Row { device: Text }
 
 // A node's list of addresses can't be a field of a search, so the search only picks the nodes.
-fn list_nodes(engineer: SignedIn<Text>, search: Search, when: When, paging: Paging) -> Page<Node> {
+fn list_nodes(
+  engineer: SignedIn<Text>,
+  _: NoOtherParameters,
+  search: Search,
+  when: When,
+  paging: Paging,
+) -> Page<Node> {
   then = when.time()
   filter = search.parsed("nodes", then)
   keys = query_for("nodes", filter, then).rows<NodeKey>()
@@ -60,6 +95,7 @@ fn list_nodes(engineer: SignedIn<Text>, search: Search, when: When, paging: Pagi
 
 fn list_addresses(
   engineer: SignedIn<Text>,
+  _: NoOtherParameters,
   search: Search,
   when: When,
   paging: Paging,
@@ -75,7 +111,12 @@ fn list_addresses(
 data ChangeKey is Row { number: Int }
 
 // Here too the search only picks the changes. They never alter, so they can be read afterwards.
-fn list_changes(engineer: SignedIn<Text>, search: Search, paging: Paging) -> Page<Change> {
+fn list_changes(
+  engineer: SignedIn<Text>,
+  _: NoOtherParameters,
+  search: Search,
+  paging: Paging,
+) -> Page<Change> {
   filter = either_end.passes(search.parsed("changes"), peer_column: "peer")
   query = query_for("changes", filter)
   turns.as_engineer(engineer, () => {
