@@ -91,6 +91,16 @@ pub fn save_old_answer(ip: Str, device: Str, lines: [Text]) {
 
 pub fn save_old_failure(ip: Str) { save_old_poll(ip, :failed(:timed_out)) }
 
+// No poll can be timed to the microsecond. This change adds a node that's named after its time.
+pub fn save_change_at(at: Str) {
+  with db.Pool = db.new_pool(), db.Db = test_db.of_scene() {
+    _ = db.execute(db.unchecked("""
+      insert into change (at, cause, subject, kind, a_device, b_device, status, addresses)
+      values ({at}::text::timestamptz, 'start', 'node', 'added', {at}, {at}, 'unpolled', '\{\}')
+      """))
+  }
+}
+
 // Waits for new addresses to be polled, but not for the others to be polled again.
 pub fn wait_for_first_polls() { wait(1s) }
 
