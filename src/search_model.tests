@@ -2,10 +2,11 @@
 // search means. Nothing here calls the service's code, or the library that it parses searches with.
 import json
 import random { Rng }
-import server/scenarios { Peers }
+import time
+import server/scenarios { Peers, move_clock }
 import ./helpers {
-  FakeSimulator, ann, register, save_old_answer, upgrade, wait_for_first_polls, wait_for_next_polls,
-  with_old_database, with_server,
+  FakeSimulator, ann, register, save_change_at, save_old_answer, upgrade, wait_for_first_polls,
+  wait_for_next_polls, with_old_database, with_server,
 }
 
 with scenarios, Peers = FakeSimulator {}
@@ -14,6 +15,7 @@ with scenarios, Peers = FakeSimulator {}
 
 type Search =
   | compare(field: Text, Operator, Value)
+  | compare_value_first(field: Text, Operator, Value)
   | one_of(field: Text, List<Value>)
   | is_set(field: Text)
   | related(Listing, Search)
@@ -21,14 +23,17 @@ type Search =
   | both(Search, Search)
   | either(Search, Search)
 
-table Operator | written: Str {
-  equal        | "="
-  unequal      | "!="
-  less         | "<"
-  greater      | ">"
-  contains     | "contains"
-  starts_with  | "starts_with"
-  like         | "like"
+// `mirrored` means the same with the value first.
+table Operator | written: Str  | mirrored: Str? {
+  equal        | "="           | "="
+  unequal      | "!="          | "!="
+  less         | "<"           | ">"
+  at_most      | "<="          | ">="
+  greater      | ">"           | "<"
+  at_least     | ">="          | "<="
+  contains     | "contains"    | none
+  starts_with  | "starts_with" | none
+  like         | "like"        | none
 }
 
 table Listing | relation: Str {
@@ -39,11 +44,27 @@ table Listing | relation: Str {
 }
 
 // A value as an engineer types it, and as the service shows it.
-data Value { typed: Text, shown: Text, has_two_names: Bool = false }
+data Value { typed: Text, shown: Text, kind: Kind = :text }
 
-fn Value.is_named_by(self, text: Str) -> Bool {
-  @shown == if @has_two_names { short_name(text) } else { text }
+type Kind = text | port_with_two_names | date | time
+
+fn Value.written(self) -> Text {
+  if @kind is :date | :time { @typed } else { json.quote(@typed) }
 }
+
+// Returns what of a field's text is compared with `shown`.
+fn Value.counterpart_in(self, text: Str) -> Text {
+  match @kind {
+    :text => text
+    :port_with_two_names => short_name(text)
+    :date => text.cut('T').0  // The lists show times in UTC.
+    :time => time_in_order(text)
+  }
+}
+
+fn Value.is_named_by(self, text: Str) -> Bool { @shown == @counterpart_in(text) }
+
+fn time_in_order(text: Str) -> Text { (time.parse(text) else panic("it's RFC 3339")).sort_key() }
 
 // The long port names that are in the network's history.
 table short_name(port: Str) -> Text {
@@ -55,8 +76,10 @@ table short_name(port: Str) -> Text {
 
 fn Search.text(self) -> Text {
   match self {
-    :compare(field, operator, value) => "{field} {operator.written} {json.quote(value.typed)}"
-    :one_of(field, values) => "{field} in ({values.map(it => json.quote(it.typed)).join(", ")})"
+    :compare(field, operator, value) => "{field} {operator.written} {value.written()}"
+    :compare_value_first(field, operator, value) =>
+      "{value.written()} {operator.mirrored else panic("it has two sides")} {field}"
+    :one_of(field, values) => "{field} in ({values.map(it => it.written()).join(", ")})"
     :is_set(field) => field
     :related(listing, inner) => "{listing.relation}.any({inner.text()})"
     :negated(inner) => "not ({inner.text()})"
@@ -74,7 +97,7 @@ data Lists { items: Map<Listing, List<Text>> }
 fn fields_of(item: Str) -> Fields {
   document = json.parse(item)
   var fields = Fields()
-  for name in ["ip", "device", "status", "failure"] {
+  for name in ["ip", "device", "status", "failure", "last_polled_at", "last_answered_at"] {
     if document.at(name).opt_text() is some(text) { fields[name] = text }
   }
 
@@ -97,7 +120,7 @@ fn fields_of_end(link: Str, near: Str, far: Str) -> Fields {
 fn fields_of_change(change: Str, near: Str, far: Str) -> Fields {
   document = json.parse(change)
   var fields = Fields()
-  for name in ["subject", "kind", "cause", "ip", "engineer"] {
+  for name in ["at", "subject", "kind", "cause", "ip", "engineer"] {
     if document.at(name).opt_text() is some(text) { fields[name] = text }
   }
 
@@ -124,14 +147,12 @@ fn Lists.found_by(self, listing: Listing, search: Search) -> List<Text> {
 
 fn Lists.passes(self, fields: Fields, search: Search) -> Bool {
   match search {
-    :compare(field, operator, value) => {
+    :compare(field, operator, value) | :compare_value_first(field, operator, value) => {
       text = fields.get(field) else return operator is :unequal
       if operator is :contains | :starts_with | :like {
         value.is_named_by(text) or operator.holds(text, value.typed)
-      } else if value.has_two_names {
-        operator.holds(short_name(text), value.shown)
       } else {
-        operator.holds(text, value.shown)
+        operator.holds(value.counterpart_in(text), value.shown)
       }
     }
     :one_of(field, values) =>
@@ -152,7 +173,9 @@ fn Operator.holds(self, text: Str, value: Str) -> Bool {
     :equal => text == value
     :unequal => text != value
     :less => text < value
+    :at_most => text <= value
     :greater => text > value
+    :at_least => text >= value
     :contains => text.lower_ascii().contains(value.lower_ascii())
     :starts_with => text.lower_ascii().starts_with(value.lower_ascii())
     :like => fits(text.lower_ascii().char_list(), value.lower_ascii().char_list())
@@ -170,6 +193,14 @@ fn fits(text: [Char], pattern: [Char]) -> Bool {
 // ## A network, and random searches of it
 
 const mac: Str = "00:1a:2b:3c:4d:5e"
+
+const edges_of_days: List<Text> = [
+  "2027-03-02T23:59:59.999999Z",
+  "2027-03-03T00:00:00Z",
+  "2027-03-03T00:00:00.000001Z",
+  "2027-03-03T23:59:59.999999Z",
+  "2027-03-04T00:00:00Z",
+]
 
 // Its names differ only in case, or have characters that mean something to SQL or in a URL.
 fn set_up_network() {
@@ -201,6 +232,11 @@ fn set_up_network() {
   _ = ann().delete("/addresses/10.0.0.6")
   for ip in ["10.0.0.1", "10.0.0.3"] { Peers.switch_off(ip) }
   wait_for_next_polls()
+
+  // So far it's been 1 March. The addresses that still answer last did so on the next day.
+  move_clock(24h)
+  wait_for_next_polls()
+  for at in edges_of_days { save_change_at(at) }
 }
 
 fn as_shown(texts: [Text]) -> List<Value> { texts.map(text => Value { typed: text, shown: text }) }
@@ -224,15 +260,22 @@ fn values_for(listing: Listing, field: Str) -> List<Value> {
       "gi1", "GI", "gi_", "1", "2", "%", "5%", "\\", "o'\\&+", "GigabitEthernet",
     ])
       + [
-        Value { typed: "Gi1", shown: "Gi1", has_two_names: true },
-        Value { typed: "GigabitEthernet1", shown: "Gi1", has_two_names: true },
-        Value { typed: "GigabitEthernet2", shown: "Gi2", has_two_names: true },
-        Value { typed: "Te1", shown: "Te1", has_two_names: true },
+        Value { typed: "Gi1", shown: "Gi1", kind: :port_with_two_names },
+        Value { typed: "GigabitEthernet1", shown: "Gi1", kind: :port_with_two_names },
+        Value { typed: "GigabitEthernet2", shown: "Gi2", kind: :port_with_two_names },
+        Value { typed: "Te1", shown: "Te1", kind: :port_with_two_names },
       ]
     "ip" => as_shown(["10.0.0.1", "10.0.0.2", "10.0.0._", "DB8"]) + [
       Value { typed: "2001:DB8:0::1", shown: "2001:db8::1" },
       Value { typed: "::ffff:10.0.0.3", shown: "10.0.0.3" },
     ]
+    "at" | "last_polled_at" | "last_answered_at" => {
+      dates: List<Text> =
+        ["0001-01-01", "2027-02-28", "9999-12-31"] + List.filled_by(4, n => "2027-03-0{n + 1}")
+      times: List<Text> = ["2027-03-02T00:00:00Z", "2027-03-03T01:00:00+01:00"]
+      dates.map(it => Value { typed: it, shown: it, kind: :date })
+        + times.map(it => Value { typed: it, shown: time_in_order(it), kind: :time })
+    }
     "subject" => as_shown(["node", "link"])
     "kind" => as_shown(["added", "changed", "removed"])
     "cause" => as_shown(["answer", "failure", "unregistered", "start"])
@@ -251,18 +294,22 @@ fn random_search(edit rng: Rng, listing: Listing, depth: Int) -> Search {
   fields: List<Text> = match listing {
     :links => ["device", "port", "peer", "peer_port", "state"]
     :nodes => ["device", "status"]
-    :addresses => ["ip", "device", "status", "failure"]
+    :addresses => ["ip", "device", "status", "failure", "last_polled_at", "last_answered_at"]
     :changes => [
       "subject", "kind", "cause", "ip", "engineer", "device", "port", "peer", "peer_port",
-    ] + ["state", "status", "old_state", "old_status"]
+    ] + ["at", "state", "status", "old_state", "old_status"]
   }
 
   field = pick(edit rng, fields)
   values = values_for(listing, field)
+  operators = Operator.all.filter(it => it.mirrored is not none or values[0].kind is not :date)
+  operator = pick(edit rng, operators)
   match rng.below(if depth == 0 { 5 } else { 11 }) {
     0 => :one_of(field, [pick(edit rng, values), pick(edit rng, values)])
     1 if listing is :links => :is_set(pick<Text>(edit rng, ["reported", "stale"]))
     1 if listing is :changes => :is_set(pick<Text>(edit rng, ["stale", "old_stale"]))
+    2 if operator.mirrored is not none =>
+      :compare_value_first(field, operator, pick(edit rng, values))
     5 if listing is :links => :related(:nodes, random_search(edit rng, :nodes, depth - 1))
     6 if listing is :links | :nodes =>
       :related(:addresses, random_search(edit rng, :addresses, depth - 1))
@@ -275,7 +322,7 @@ fn random_search(edit rng: Rng, listing: Listing, depth: Int) -> Search {
       random_search(edit rng, listing, depth - 1),
       random_search(edit rng, listing, depth - 1),
     )
-    else => :compare(field, pick(edit rng, Operator.all), pick(edit rng, values))
+    else => :compare(field, operator, pick(edit rng, values))
   }
 }
 
@@ -293,12 +340,17 @@ fn read_pages(listing: Listing, filter: Str, limit: Int) -> List<Text> {
   }
 }
 
+fn with_network(scene: fn(Lists)) {
+  with_old_database(:with_long_names, [], () => {
+    set_up_network()
+    scene(Lists { items: Map.of(Listing.all, it => (it, read_pages(it, "", 1000))) })
+  })
+}
+
 test "a search finds just what a plain reading of it does, in pages of any size" {
   set_time_limit(5m)
   listing = each(Listing.all)
-  with_old_database(:with_long_names, [], () => {
-    set_up_network()
-    lists = Lists { items: Map.of(Listing.all, it => (it, read_pages(it, "", 1000))) }
+  with_network(lists => {
     expect [Listing.links, :nodes, :addresses].map(it => lists.items[it].size) == [9, 7, 7]
     expect lists.items[:changes].size > 30  // How many depends on the order of the first polls.
     for limit in 1..=10 {
@@ -314,6 +366,34 @@ test "a search finds just what a plain reading of it does, in pages of any size"
     }
 
     expect telling > 100  // Enough of them found some items and left out others.
+  })
+}
+
+// The random searches seldom come to the very edge of a range, so this tries each one.
+test "each comparison with a day finds all that lies in its range, and nothing else" {
+  set_time_limit(5m)
+  with_network(lists => {
+    for (listing, field) in [
+      (Listing.changes, "at"),
+      (:addresses, "last_polled_at"),
+      (:addresses, "last_answered_at"),
+    ] {
+      for value in values_for(listing, field) {
+        var searches: List<Search> = [:one_of(field, [value])]
+        for operator in Operator.all.filter(it => it.mirrored is not none) {
+          searches += [
+            :compare(field, operator, value),
+            :compare_value_first(field, operator, value),
+          ]
+        }
+
+        for search in searches {
+          filter = search.text()
+          expect (filter, read_pages(listing, filter, 1000))
+            == (filter, lists.found_by(listing, search))
+        }
+      }
+    }
   })
 }
 
