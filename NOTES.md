@@ -24,6 +24,7 @@
 11. No other two names are taken for one port.
 12. A device that answers whenever it's asked is never recorded as failing.
 13. A list never passes over a parameter that no list has.
+14. A search by a day finds all that lies in it, and nothing else.
 
 ## Other rules
 - The service asks a simulator over HTTP for the device at each address, and never connects to the
@@ -70,7 +71,8 @@
 - A search that compares a state, a status, a failure, a subject, a kind or a cause by `=`, `!=` or
   `in` with one that doesn't exist gets 400.
 - A search of links or changes may have 250 comparisons, and one of links may name `node` or
-  `address` 25 times. The other lists allow twice that. An `in (…)` counts once, however long it is.
+  `address` 25 times. The other lists allow twice that. An `in (…)` counts once, however long it is,
+  but each date or time in one counts too.
 - A search by `<` or `>` with a long or a short port name goes by short names, also in the history.
 - /changes ignores `as_of`, and the routes that aren't lists ignore every parameter.
 - Without `as_of`, each page of a list shows the map as it is when that page is asked for.

@@ -86,12 +86,16 @@ in either spelling.
 
 ## Searches
 
-A filter compares fields by `=`, `!=`, `<`, `>`, `in (…)`, `contains`, `starts_with` or `like`, and
-joins those with `and`, `or` and `not`. Text goes in quotes. `contains`, `starts_with` and `like`
-ignore the case of the letters A to Z, and the others compare byte by byte, so `device = "core"`
-doesn't find `Core`. In a `like`, `%` is any run of characters and `_` is any one. A whole MAC address,
-IP address or port name can be typed in any spelling, but a part of one has to be written as the
-lists show it.
+A filter compares fields by `=`, `!=`, `<`, `<=`, `>`, `>=`, `in (…)`, `contains`, `starts_with` or
+`like`, and joins those with `and`, `or` and `not`. Text goes in quotes. `contains`, `starts_with`
+and `like` ignore the case of the letters A to Z, and the others compare byte by byte, so
+`device = "core"` doesn't find `Core`. In a `like`, `%` is any run of characters and `_` is any one.
+A whole MAC address, IP address or port name can be typed in any spelling, but a part of one has to
+be written as the lists show it.
+
+A date or a time goes in no quotes. A date is the whole of that day in UTC, so `at = 2027-01-07`
+finds that day, `at <= 2027-01-07` includes it, and `at > 2027-01-07` is after it. A local day needs
+two times, as in `at >= 2027-01-07T00:00:00+01:00 and at < 2027-01-08T00:00:00+01:00`.
 
 | List | Fields |
 |-|-|
@@ -123,7 +127,7 @@ passes.
 
 In a search, `state`, `stale` and `status` are the item's after the change, and the `old_` fields
 are from before it. Either end of a link may pass, and a node's change has only `device`. A field
-that a change lacks is null, which passes any `!=`. A time goes in no quotes.
+that a change lacks is null, which passes any `!=`.
 
     changes() { api -G 127.0.0.1:8080/changes --data-urlencode "filter=$1"; }
 
@@ -139,9 +143,9 @@ that a change lacks is null, which passes any `!=`. A time goes in no quotes.
 To follow the map, keep asking for `number > N`, with the greatest number that you've seen. That
 gives every change once, from any copy of the service.
 
-/links and /nodes take `as_of`, an RFC 3339 time, and then list the map after every change up to and
-including that time. `node.FIELD` is then the node as it was, and `address.ip` its addresses, which
-have no other fields. This shows what was on a port yesterday:
+/links and /nodes take `as_of`, a full RFC 3339 time, and then list the map after every change up to
+and including that time. `node.FIELD` is then the node as it was, and `address.ip` its addresses,
+which have no other fields. This shows what was on a port yesterday:
 
     api -G 127.0.0.1:8080/links --data-urlencode 'as_of=2027-01-06T12:00:00+01:00' \
       --data-urlencode 'filter=device = "001a.2b00.0002" and port = "Gi0/7"'

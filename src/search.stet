@@ -16,6 +16,7 @@ import ./devices { Failure }
 import ./either_end
 import ./history { Cause, Change, Kind, Subject }
 import ./past_map { LinkAt }
+import ./ranges
 import ./saved_map { Link, Node }
 import ./topology { Reporter, State }
 import ./turns
@@ -133,12 +134,13 @@ fn Search.parsed(self, table: Str, then: Moment? = none) -> Filter {
   filter
 }
 
-// Other spellings make a search larger and deeper, so it's held to the limits before they're added.
+// Days and other spellings make a search larger and deeper, so it's held to the limits as it's
+// typed.
 fn query_for(table: Str, typed: Filter, then: Moment? = none) -> db_query.Query {
   from constants
 
   _ = db_query.build(table, typed, [], name => table_for(name, then))
-  var filter = any_spelling.allowed_in(typed)
+  var filter = any_spelling.allowed_in(ranges.as_meant(typed))
   if then is not none { filter = past_map.with_fewer_reads(filter) }
   limits = db_query.Limits { max_terms: system.no_limit, max_depth: system.no_limit }
   db_query.build(table, filter, [], name => table_for(name, then), limits)

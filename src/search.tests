@@ -148,6 +148,9 @@ test "a search that can't be read gets 400" {
       "device =",
       `colour = "red"`,
       "port = 2",
+      "port = 2027-03-01",
+      "address.last_polled_at contains 2027-03-01",
+      "address.any(2027-03-01 like last_polled_at)",
       `^state = "confirmed"`,
       "a; drop table link",
       "port = '\u{0}'",
