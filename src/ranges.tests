@@ -2,7 +2,8 @@
 import json
 import server/scenarios { Peers }
 import ./helpers {
-  FakeSimulator, ann, listed_changes, register, save_change_at, wait_for_next_polls, with_server,
+  FakeSimulator, ann, listed_changes, listed_links, listed_nodes, register, save_change_at,
+  wait_for_next_polls, with_server,
 }
 
 with scenarios, Peers = FakeSimulator {}
@@ -72,5 +73,49 @@ test "a day in UTC has its first and last microseconds, and no others" {
       "start: added null -> 2027-01-07T00:00:00Z unpolled at []",
       "start: added null -> 2027-01-07T23:59:59.999999Z unpolled at []",
     ]
+  })
+}
+
+// ## Addresses
+
+const one_to_fifty: Str = `ip >= "10.0.0.1" and ip <= "10.0.0.50"`
+
+test "addresses are compared as numbers, in any spelling, with IPv4 first" {
+  with_network(() => {
+    expect listed_ips(one_to_fifty) == ["10.0.0.1", "10.0.0.50", "10.0.0.7"]
+    expect listed_ips(`ip < "10.0.0.1"`) == ["9.0.0.1"]
+    expect listed_ips(`ip < "::ffff:10.0.0.1"`) == ["9.0.0.1"]
+    expect listed_ips(`ip > "2001:DB8:0::9"`) == ["2001:db8::10"]
+    expect listed_ips(`ip > "255.255.255.255"`) == ["2001:db8::10", "2001:db8::9"]
+
+    expect ann().get("/addresses?filter={`ip < "10.0"`.percent_encode()}").status() == 400
+    expect listed_ips(`ip starts_with "10.0.0."`).size == 4
+    expect listed_ips(`ip = "nonsense"`).is_empty()
+  })
+}
+
+test "a range of addresses finds their nodes, their links and their changes" {
+  with_network(() => {
+    last_at = ann().get("/changes").text_at("items.18.at")
+    as_of: Str? = each(none, some(last_at[..]))
+    nodes: List<Text> = [
+      "s1 answering at [10.0.0.1]",
+      "s2 answering at [10.0.0.7]",
+      "s3 answering at [10.0.0.50]",
+    ]
+
+    expect listed_nodes("address.any({one_to_fifty})", as_of) == nodes
+    expect listed_links("address.any({one_to_fifty})", as_of)
+      == List.filled_by(3, n => "ap-s{n + 1}:eth0 s{n + 1}:1 one_sided by b")
+
+    // Each of r's addresses passes one half.
+    expect listed_nodes(`address.ip >= "10.0.0.1" and address.ip <= "10.0.0.50"`, as_of)
+      == ["r answering at [10.0.0.100 9.0.0.1]"] + nodes
+
+    changes = listed_changes(one_to_fifty)
+    expect changes.size == 9
+    for ip in ["10.0.0.1", "10.0.0.7", "10.0.0.50"] {
+      expect changes.count(change => change.starts_with("answer {ip}:")) == 3
+    }
   })
 }
