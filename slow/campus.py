@@ -112,6 +112,10 @@ with running_mapper("1s", Campus):
         'device = "switch7" and port = "Gi0/3"',
         'peer = "phone3-7-0"',
         'ip = "10.0.0.7"',
+        'ip >= "10.0.0.7" and ip <= "10.0.0.10"',
+        'ip > "10.0.2.0"',
+        f"at = {last['at'][:10]}",
+        f"at > {last['at'][:10]}",
         f"number > {last['number'] - 500}",
         f"number > {last['number']}",
         f"at >= {last['at']}",

@@ -49,8 +49,11 @@ pub fn with_old_database(version: Version, inserts: [Sql], scene: fn()) {
 }
 
 // Starts two copies of this version at once.
-pub fn upgrade() {
-  for port in [8090, 9000] { _ = start_command("PORT={port}") }
+pub fn upgrade(poll_interval: Str = "10s") {
+  for port in [8090, 9000] {
+    _ = start_command("PORT={port} POLL_INTERVAL={poll_interval}")
+  }
+
   for client in [ann(), ann().with_port(9000)] {
     expect becomes_true(10s, () => client.get("/changes").end is :status(200))
   }

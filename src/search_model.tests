@@ -3,10 +3,10 @@
 import json
 import random { Rng }
 import time
-import server/scenarios { Peers, move_clock }
+import server/scenarios { Peers, move_clock, wait }
 import ./helpers {
   FakeSimulator, ann, register, save_change_at, save_old_answer, upgrade, wait_for_first_polls,
-  wait_for_next_polls, with_old_database, with_server,
+  with_old_database, with_server,
 }
 
 with scenarios, Peers = FakeSimulator {}
@@ -46,7 +46,7 @@ table Listing | relation: Str {
 // A value as an engineer types it, and as the service shows it.
 data Value { typed: Text, shown: Text, kind: Kind = :text }
 
-type Kind = text | port_with_two_names | date | time
+type Kind = text | port_with_two_names | address | date | time
 
 fn Value.written(self) -> Text {
   if @kind is :date | :time { @typed } else { json.quote(@typed) }
@@ -57,6 +57,7 @@ fn Value.counterpart_in(self, text: Str) -> Text {
   match @kind {
     :text => text
     :port_with_two_names => short_name(text)
+    :address => address_in_order(text)
     :date => text.cut('T').0  // The lists show times in UTC.
     :time => time_in_order(text)
   }
@@ -65,6 +66,18 @@ fn Value.counterpart_in(self, text: Str) -> Text {
 fn Value.is_named_by(self, text: Str) -> Bool { @shown == @counterpart_in(text) }
 
 fn time_in_order(text: Str) -> Text { (time.parse(text) else panic("it's RFC 3339")).sort_key() }
+
+// Every address that's in the network or in a search, from the least to the greatest.
+const addresses: List<Text> = [
+  "0.0.0.0", "9.255.255.255", "10.0.0.1", "10.0.0.2", "10.0.0.3", "10.0.0.4", "10.0.0.5",
+  "10.0.0.6", "10.0.0.9", "10.0.0.10", "10.0.1.0", "128.0.0.1", "255.255.255.255", "::", "::a00:2",
+  "a00:2::", "2001:db8::1", "2001:db8::9", "2001:db8::a", "2001:db8::10", "2001:db8:0:0:8000::",
+  "2001:db8:0:1::", "fe80::1",
+]
+
+fn address_in_order(ip: Str) -> Text {
+  (addresses.find_where(it => it == ip) else panic("it's listed")).zero_pad(2)
+}
 
 // The long port names that are in the network's history.
 table short_name(port: Str) -> Text {
@@ -85,6 +98,18 @@ fn Search.text(self) -> Text {
     :negated(inner) => "not ({inner.text()})"
     :both(one, other) => "({one.text()}) and ({other.text()})"
     :either(one, other) => "({one.text()}) or ({other.text()})"
+  }
+}
+
+// Only a whole address comes before or after another.
+fn Search.is_refused(self) -> Bool {
+  match self {
+    :compare(field, operator, value) | :compare_value_first(field, operator, value) => field == "ip"
+      and operator is :less | :at_most | :greater | :at_least
+      and value.kind is not :address
+    :one_of(_, _) | :is_set(_) => false
+    :related(_, inner) | :negated(inner) => inner.is_refused()
+    :both(one, other) | :either(one, other) => one.is_refused() or other.is_refused()
   }
 }
 
@@ -195,14 +220,20 @@ fn fits(text: [Char], pattern: [Char]) -> Bool {
 const mac: Str = "00:1a:2b:3c:4d:5e"
 
 const edges_of_days: List<Text> = [
-  "2027-03-02T23:59:59.999999Z",
-  "2027-03-03T00:00:00Z",
-  "2027-03-03T00:00:00.000001Z",
   "2027-03-03T23:59:59.999999Z",
   "2027-03-04T00:00:00Z",
+  "2027-03-04T00:00:00.000001Z",
+  "2027-03-04T23:59:59.999999Z",
+  "2027-03-05T00:00:00Z",
 ]
 
-// Its names differ only in case, or have characters that mean something to SQL or in a URL.
+fn poll_on_next_day() {
+  move_clock(24h)
+  wait(10s)
+}
+
+// Its names differ only in case, or have characters that mean something to SQL or in a URL. Its
+// history runs from 1 March 2027 to 5 March.
 fn set_up_network() {
   // An older version saved this, so the history has long port names.
   save_old_answer("10.0.0.1", "Core", [
@@ -219,11 +250,10 @@ fn set_up_network() {
   Peers.answer("10.0.0.3", mac, ["1 Core Gi2", "2 a_b 2", "3 core gi2"])
   Peers.answer("10.0.0.10", "a_b", ["2 {mac} 2", "3 édge 1"])
   Peers.garble("10.0.0.4")
-  upgrade()
-  wait_for_next_polls()
-  for n in [1, 2, 3, 4, 5, 10] { _ = register("10.0.0.{n}") }
-  _ = register("2001:db8::1")
-  wait_for_first_polls()
+  upgrade(poll_interval: "24h")  // So no poll changes the lists while they're searched.
+  poll_on_next_day()
+  for ip in addresses.filter(it => it != "10.0.0.6") { _ = register(ip) }
+  wait(10s)
 
   // This comes and goes, and so is only in the history.
   Peers.answer("10.0.0.6", "axb", ["1 core gi2", "2 CORE 1"])
@@ -231,11 +261,7 @@ fn set_up_network() {
   wait_for_first_polls()
   _ = ann().delete("/addresses/10.0.0.6")
   for ip in ["10.0.0.1", "10.0.0.3"] { Peers.switch_off(ip) }
-  wait_for_next_polls()
-
-  // So far it's been 1 March. The addresses that still answer last did so on the next day.
-  move_clock(24h)
-  wait_for_next_polls()
+  poll_on_next_day()
   for at in edges_of_days { save_change_at(at) }
 }
 
@@ -265,14 +291,25 @@ fn values_for(listing: Listing, field: Str) -> List<Value> {
         Value { typed: "GigabitEthernet2", shown: "Gi2", kind: :port_with_two_names },
         Value { typed: "Te1", shown: "Te1", kind: :port_with_two_names },
       ]
-    "ip" => as_shown(["10.0.0.1", "10.0.0.2", "10.0.0._", "DB8"]) + [
-      Value { typed: "2001:DB8:0::1", shown: "2001:db8::1" },
-      Value { typed: "::ffff:10.0.0.3", shown: "10.0.0.3" },
-    ]
+    "ip" => {
+      respelled: List<(Text, Text)> = [
+        ("2001:DB8:0::1", "2001:db8::1"),
+        ("::ffff:10.0.0.3", "10.0.0.3"),
+        ("::ffff:a00:a", "10.0.0.10"),
+        ("::10.0.0.2", "::a00:2"),
+      ]
+
+      as_shown(["10.0.0._", "DB8", "10.0", "10.0.0.0/24", ""])
+        + (addresses.map(it => (it, it)) + respelled).map(((typed, ip)) => Value {
+          typed,
+          shown: address_in_order(ip),
+          kind: :address,
+        })
+    }
     "at" | "last_polled_at" | "last_answered_at" => {
       dates: List<Text> =
-        ["0001-01-01", "2027-02-28", "9999-12-31"] + List.filled_by(4, n => "2027-03-0{n + 1}")
-      times: List<Text> = ["2027-03-02T00:00:00Z", "2027-03-03T01:00:00+01:00"]
+        ["0001-01-01", "2027-02-28", "9999-12-31"] + List.filled_by(5, n => "2027-03-0{n + 1}")
+      times: List<Text> = ["2027-03-03T00:00:00Z", "2027-03-04T01:00:00+01:00"]
       dates.map(it => Value { typed: it, shown: it, kind: :date })
         + times.map(it => Value { typed: it, shown: time_in_order(it), kind: :time })
     }
@@ -340,6 +377,20 @@ fn read_pages(listing: Listing, filter: Str, limit: Int) -> List<Text> {
   }
 }
 
+// Returns how many items it found.
+fn Lists.expect_search(self, listing: Listing, search: Search, limit: Int) -> Int {
+  filter = search.text()
+  if search.is_refused() {
+    expect (filter, ann().get("/{listing}?filter={filter.percent_encode()}").status())
+      == (filter, 400)
+    return 0
+  }
+
+  expected = @found_by(listing, search)
+  expect (filter, read_pages(listing, filter, limit)) == (filter, expected)
+  expected.size
+}
+
 fn with_network(scene: fn(Lists)) {
   with_old_database(:with_long_names, [], () => {
     set_up_network()
@@ -351,7 +402,7 @@ test "a search finds just what a plain reading of it does, in pages of any size"
   set_time_limit(5m)
   listing = each(Listing.all)
   with_network(lists => {
-    expect [Listing.links, :nodes, :addresses].map(it => lists.items[it].size) == [9, 7, 7]
+    expect [Listing.links, :nodes, :addresses].map(it => lists.items[it].size) == [9, 7, 22]
     expect lists.items[:changes].size > 30  // How many depends on the order of the first polls.
     for limit in 1..=10 {
       expect read_pages(listing, "", limit) == lists.items[listing]
@@ -360,9 +411,8 @@ test "a search finds just what a plain reading of it does, in pages of any size"
     var rng = random.new(1), telling = 0
     for _ in 0..300 {
       search = random_search(edit rng, listing, depth: 3)
-      (filter, expected) = (search.text(), lists.found_by(listing, search))
-      expect (filter, read_pages(listing, filter, 1 + rng.below(8))) == (filter, expected)
-      if 0 < expected.size < lists.items[listing].size { telling += 1 }
+      found = lists.expect_search(listing, search, limit: 1 + rng.below(8))
+      if 0 < found < lists.items[listing].size { telling += 1 }
     }
 
     expect telling > 100  // Enough of them found some items and left out others.
@@ -370,27 +420,27 @@ test "a search finds just what a plain reading of it does, in pages of any size"
 }
 
 // The random searches seldom come to the very edge of a range, so this tries each one.
-test "each comparison with a day finds all that lies in its range, and nothing else" {
+test "each comparison with a day or an address finds all that lies in its range, and nothing else" {
   set_time_limit(5m)
-  with_network(lists => {
-    for (listing, field) in [
-      (Listing.changes, "at"),
-      (:addresses, "last_polled_at"),
-      (:addresses, "last_answered_at"),
-    ] {
-      for value in values_for(listing, field) {
-        var searches: List<Search> = [:one_of(field, [value])]
-        for operator in Operator.all.filter(it => it.mirrored is not none) {
-          searches += [
-            :compare(field, operator, value),
-            :compare_value_first(field, operator, value),
-          ]
-        }
+  (listing, field) = each(
+    (Listing.changes, "at"),
+    (Listing.changes, "ip"),
+    (Listing.addresses, "ip"),
+    (Listing.addresses, "last_polled_at"),
+    (Listing.addresses, "last_answered_at"),
+  )
 
-        for search in searches {
-          filter = search.text()
-          expect (filter, read_pages(listing, filter, 1000))
-            == (filter, lists.found_by(listing, search))
+  with_network(lists => {
+    for value in values_for(listing, field) {
+      var searches: List<Search> = [:one_of(field, [value])]
+      for operator in Operator.all.filter(it => it.mirrored is not none) {
+        searches += [:compare(field, operator, value), :compare_value_first(field, operator, value)]
+      }
+
+      for search in searches {
+        _ = lists.expect_search(listing, search, limit: 1000)
+        if listing is :addresses {
+          _ = lists.expect_search(:nodes, :related(listing, search), limit: 1000)
         }
       }
     }

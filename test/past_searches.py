@@ -1,6 +1,7 @@
 """Searches a campus's past map by its nodes and addresses in every way, alike and mixed. Each search
 has to find what a plain reading of it does, in a second if it has two terms, and in three with 25."""
 import collections, itertools, random, time
+from ipaddress import ip_address
 from harness import every, search
 
 # A node has no port.
@@ -11,6 +12,9 @@ TERMS = [
     lambda n: (f'address.ip = "10.0.0.{n}"', lambda end: f"10.0.0.{n}" in end.addresses),
     lambda n: (f'not address.ip = "10.0.0.{n}"', lambda end: f"10.0.0.{n}" not in end.addresses),
     lambda n: (f'address.ip != "10.0.0.{n}"', lambda end: any(ip != f"10.0.0.{n}" for ip in end.addresses)),
+    lambda n: (f'address.any(ip >= "10.0.0.{n}" and ip < "10.0.1.0")',
+               lambda end: any(ip_address(f"10.0.0.{n}") <= ip_address(ip) < ip_address("10.0.1.0")
+                               for ip in end.addresses)),
     lambda n: (f'(address.ip = "10.0.0.{n}" and device = "switch{n}")', lambda end: end.device == f"switch{n}"),
 ]
 LINK_TERMS = [
