@@ -24,7 +24,7 @@
 11. No other two names are taken for one port.
 12. A device that answers whenever it's asked is never recorded as failing.
 13. A list never passes over a parameter that no list has.
-14. A search by a day finds all that lies in it, and nothing else.
+14. A search by a day or a range of addresses finds all that lies in it, and nothing else.
 
 ## Other rules
 - The service asks a simulator over HTTP for the device at each address, and never connects to the
@@ -74,6 +74,8 @@
   `address` 25 times. The other lists allow twice that. An `in (…)` counts once, however long it is,
   but each date or time in one counts too.
 - A search by `<` or `>` with a long or a short port name goes by short names, also in the history.
+- `<`, `<=`, `>` and `>=` between an `ip` and another field, as in `ip < device`, get 400, unless
+  that's an `ip` too.
 - /changes ignores `as_of`, and the routes that aren't lists ignore every parameter.
 - Without `as_of`, each page of a list shows the map as it is when that page is asked for.
 

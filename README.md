@@ -97,6 +97,9 @@ A date or a time goes in no quotes. A date is the whole of that day in UTC, so `
 finds that day, `at <= 2027-01-07` includes it, and `at > 2027-01-07` is after it. A local day needs
 two times, as in `at >= 2027-01-07T00:00:00+01:00 and at < 2027-01-08T00:00:00+01:00`.
 
+`<`, `<=`, `>` and `>=` compare an `ip` as a number, with all of IPv4 before all of IPv6. The other
+side has to be a whole address, or the search gets 400. The lists are still in the order of the text.
+
 | List | Fields |
 |-|-|
 | /links | `device`, `port`, `peer`, `peer_port`, `reported`, `state` (`confirmed` or `one_sided`), `stale`, `node.FIELD`, `address.FIELD` |
@@ -111,8 +114,13 @@ passes.
 |-|-|
 | What's on one port | `device = "001a.2b00.0002" and port = "Gi0/7"` |
 | The links of the device at an address | `address.ip = "10.0.1.1"` |
+| The links of the devices in a range of addresses | `address.any(ip >= "10.0.0.1" and ip <= "10.0.0.50")` |
 | Links that a device doesn't report, though its peer does | `device = "lobby-ap" and not reported` |
 | Links that don't touch a device | `device != "lobby-ap" and peer != "lobby-ap"` |
+
+On /links and /nodes, each `address` in a search may be a different one of a device's. So
+`address.ip >= "10.0.0.1" and address.ip <= "10.0.0.50"` also finds a router at 9.0.0.1 and
+10.0.0.100, which each pass one half. With `address.any(…)`, one address has to pass all of it.
 
 ## History
 
@@ -224,7 +232,8 @@ The rest is only tested:
 - The schedule and `POLL_INTERVAL`, also with 300 devices hanging at once, or 40 slow requests.
 - That one engineer's slow requests don't hold up another's, though a removal waits for any
   other. Four engineers' slow searches can still use up the connections for requests.
-- Searches and their pages, on fixed cases, and on random ones against a plain model.
+- Searches and their pages, on fixed cases, and on random ones against a plain model. That includes
+  days and ranges of addresses.
 - That a list refuses a parameter that no list has.
 - That the lists show the saved map, and that a device which nobody sees any more leaves it. Tests
   compare them with a plain model of the whole network, and try a sample of races, crashes and

@@ -83,6 +83,6 @@ fn port_in(field: Name, value: Value) -> port_name.Parts? {
 }
 
 test "a value is respelled on either side of a comparison, and only for a field that needs it" {
-  expect allowed_in(filters.parse(`"::0:1" < ip or a_port = "::0:1" or "::0:2" = ip`))
-    == filters.parse(`"::1" < ip or a_port = "::0:1" or ip in ("::0:2", "::2")`)
+  expect allowed_in(filters.parse(`"0:0:0:0:0:1" < device or a_port = "::0:1" or "::0:2" = ip`))
+    == filters.parse(`"00:00:00:00:00:01" < device or a_port = "::0:1" or ip in ("::0:2", "::2")`)
 }

@@ -119,3 +119,20 @@ test "a range of addresses finds their nodes, their links and their changes" {
     }
   })
 }
+
+test "an ip is only less or greater than a whole address, or another ip" {
+  with_network(() => {
+    for (path, filter) in [
+      ("/addresses?", "ip < device"),
+      ("/addresses?", `ip_order = ""`),
+      ("/changes?", `"10.0.0.0/24" >= ip`),
+      ("/links?", "address.any(ip > ^port)"),
+      ("/nodes?as_of=2100-01-01T00:00:00Z&", `address.ip <= "10.0"`),
+    ] {
+      expect (filter, ann().get("{path}filter={filter.percent_encode()}").status()) == (filter, 400)
+    }
+
+    expect listed_ips("ip <= ip").size == 7
+    expect listed_nodes("address.ip < address.ip") == ["r answering at [10.0.0.100 9.0.0.1]"]
+  })
+}

@@ -134,16 +134,16 @@ fn Search.parsed(self, table: Str, then: Moment? = none) -> Filter {
   filter
 }
 
-// Days and other spellings make a search larger and deeper, so it's held to the limits as it's
-// typed.
+// A search is checked as it's typed. Days and other spellings then make it larger and deeper than
+// the limits allow, and ranges of addresses have it name `ip_order`.
 fn query_for(table: Str, typed: Filter, then: Moment? = none) -> db_query.Query {
   from constants
 
-  _ = db_query.build(table, typed, [], name => table_for(name, then))
+  _ = db_query.build(table, typed, [], name => table_for(name, then, hides_order: true))
   var filter = any_spelling.allowed_in(ranges.as_meant(typed))
   if then is not none { filter = past_map.with_fewer_reads(filter) }
   limits = db_query.Limits { max_terms: system.no_limit, max_depth: system.no_limit }
-  db_query.build(table, filter, [], name => table_for(name, then), limits)
+  db_query.build(table, filter, [], name => table_for(name, then, hides_order: false), limits)
 }
 
 // A past address's `device` is only there to join it to its node.
@@ -205,14 +205,18 @@ fn check_choice(tables: [Text], field: filters.Name, value: Value) {
 
 // ## What a search can name
 
-fn table_for(name: Str, then: Moment? = none) -> Table {
+fn table_for(name: Str, then: Moment?, hides_order: Bool) -> Table {
   from constants
 
   match name {
     "links" => links_table(then)
     "nodes" => nodes_table(then)
-    "addresses" => if then is some(time) { past_addresses_table(time) } else { addresses_table() }
-    "changes" => changes_table()
+    "addresses" => if then is some(time) {
+      past_addresses_table(time, hides_order)
+    } else {
+      addresses_table(hides_order)
+    }
+    "changes" => changes_table(hides_order)
     else => panic("every relation leads to one of these tables")
   }
 }
@@ -259,11 +263,15 @@ fn nodes_table(then: Moment?) -> Table {
   )
 }
 
-fn addresses_table() -> Table {
+data SearchedAddress is Row { address: Address, ip_order: Text }
+
+fn addresses_table(hides_order: Bool) -> Table {
+  registered: sql.Rows<SearchedAddress> = ranges.with_ip_order(addresses.registered())
   db_query.table(
-    addresses.registered(),
+    registered,
     fields: [
       column("ip", :text),
+      column("ip_order", :text, is_hidden: hides_order),
       column("status", :text),
       column("failure", :text),
       column("device", :text),
@@ -275,23 +283,33 @@ fn addresses_table() -> Table {
   )
 }
 
-fn past_addresses_table(then: Moment) -> Table {
+data SearchedPastAddress is Row { address: past_map.Address, ip_order: Text }
+
+fn past_addresses_table(then: Moment, hides_order: Bool) -> Table {
+  past: sql.Rows<SearchedPastAddress> = ranges.with_ip_order(past_map.addresses(then))
   db_query.table(
-    past_map.addresses(then),
-    fields: [column("ip", :text), column("device", :text)],
+    past,
+    fields: [
+      column("ip", :text),
+      column("ip_order", :text, is_hidden: hides_order),
+      column("device", :text),
+    ],
     rule: filters.everything(),
     key: ["ip"],
   )
 }
 
-data SearchedChange is Row { number: Int, saved: history.Saved, a_peer: Text?, b_peer: Text? }
+data OrderedChange is Row { number: Int, saved: history.Saved, ip_order: Text? }
+data SearchedChange is Row { change: OrderedChange, a_peer: Text?, b_peer: Text? }
 
-fn changes_table() -> Table {
+fn changes_table(hides_order: Bool) -> Table {
+  ordered: sql.Rows<OrderedChange> = ranges.with_ip_order(history.changes())
+
   // A node's device is at both ends, but it isn't its own peer.
   changes: sql.Rows<SearchedChange> = """
     select *, case when subject = {Subject.link} then a_device end as a_peer,
       case when subject = {Subject.link} then b_device end as b_peer
-    from {history.changes()}
+    from {ordered}
     """
 
   db_query.table(
@@ -303,6 +321,7 @@ fn changes_table() -> Table {
       column("kind", :text),
       column("cause", :text),
       column("ip", :text),
+      column("ip_order", :text, is_hidden: hides_order),
       column("engineer", :text),
       column("a_device", :text),
       column("a_port", :text),
