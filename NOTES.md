@@ -1,12 +1,7 @@
 # Notes
 
 ## Open questions about the spec
-- **What's the `cause` of the changes that shorten a saved map's port names?** The ticket names
-  none, and rule 7 needs them recorded. Here it's `start`, so that a script which follows the
-  changes meets no cause that it doesn't know. So `start` may now also remove or change a link.
-- **Should the history from before that show short names too?** Here it doesn't, since rule 8 says
-  that a change never alters. So a map as of an earlier time still has its long names and its pairs
-  of one-sided links.
+None.
 
 ## What must always hold
 1. The map is the same whatever order the devices answer in.
@@ -94,6 +89,9 @@
   report, stale or not, before it serves. Each link that this leaves different gets one change, with
   the cause `start`. A renamed link is a removal and an addition. An older version won't start after
   that.
+- So a change whose cause is `start` may add, change or remove a link.
+- The history from before that shortening keeps its long names. A map as of an earlier time still has
+  them, and its pairs of one-sided links.
 - Changes are kept for good, also those of an unregistered address.
 - An `as_of` that can't be read gets 400, even an empty one, although an empty `filter` or `after`
   counts as left out. So does one before the history began, and the error says when that was. A
