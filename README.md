@@ -254,5 +254,6 @@ Shortening a saved map of 200,000 links, all with long names, took 20 s at the s
 
 With 400 switches, 12,000 phones and a million changes (slow/campus.py), polls and present-day
 searches took as long as with a short history. One device's changes and the newest changes took
-under half a second, and a page of a past map up to 0.6 s. Recording costs most when a poll changes
-all of its switch's items, which takes about 40% longer than it did without a history.
+under half a second, and so did a day's changes, those from a range of addresses, a page of a past
+map, and a search of it by 25 addresses joined by `or`. Recording costs most when a poll changes all
+of its switch's items, which takes about 40% longer than it did without a history.
