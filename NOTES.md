@@ -51,12 +51,14 @@ None.
   new connection, within the same 5 seconds. That decides the poll, even if the first was new too.
 - A poll that the service has no socket left for isn't a failure. It's tried again later.
 - A failure is `timed_out` if the 5 seconds run out, even partway through a reply. It's `bad_reply`
-  if the table is bad or breaks off, and `unreachable` if there's no reply or another status.
+  if the table is bad, or if the body breaks off or is over 4 MiB, whatever the status. Otherwise
+  it's `unreachable`: there was no reply, or one with another status.
 - A reply is bad as a whole if it's over 4 MiB, lacks `neighbors` or has more than 4,096, or has an
   id that's blank, over 255 bytes or holds a character below the space. That's judged before any
   name is shortened.
-- A shorter `POLL_INTERVAL` also applies to the addresses that are already waiting. A longer one
-  applies from each address's next poll.
+- A shorter `POLL_INTERVAL` also applies to an address that's already waiting, unless that's due
+  within one new interval, when it keeps its old time. A longer one applies from each address's next
+  poll.
 - Each copy of the service makes up to 64 polls at once. Polls beyond that wait, and the wait
   isn't part of their 5 seconds. They aren't strictly in order: while there's a backlog, some
   addresses are polled several times as often as others, but none is left out.
@@ -114,7 +116,14 @@ None.
   second or so. Those that are joined by `or` count as one.
 - A port name that has two spellings is looked for in both, which takes up to twice as long. With a
   million changes, a search that reads them all and compares 250 such names by `<` runs out of time.
-- Each change to a node lists all of its addresses, before and after. If one device has more than a
-  few thousand, a page of its changes may need a smaller `limit`.
+- Each change to a node lists all of its addresses, before and after. 2,000 long ones on one device
+  are enough for a page of its changes to get 507, and to need a smaller `limit`.
 - /healthz is 200 while the process serves, even if the database is down or no poll is being saved.
   Only `last_polled_at` and the log show that.
+- A kept connection that's dropped without a close or a reset makes that poll `timed_out`.
+- A time in a search is cut to the microsecond.
+- One neighbor with a blank port makes the whole reply bad, and so makes its switch silent.
+- A port that's named by a MAC address has to be spelled alike at both ends.
+- A router whose only address moves to a standby never shows as silent.
+- A restored backup gives out change numbers again, so a script that follows them would miss some.
+- A database clock that was ahead misdates changes until that time comes.
