@@ -105,6 +105,16 @@ test "the service doesn't start with a POLL_INTERVAL outside its range" {
   })
 }
 
+test "the service doesn't start without a simulator and tokens, and says which is missing" {
+  with_server(() => {
+    kill()
+    for setting in ["SIMULATOR_URL=", "SIMULATOR_URL=nonsense", "ENGINEER_TOKENS="] {
+      refused = run_command(setting)
+      expect refused.exit_code == 2 and refused.stderr.contains(setting.cut('=').0)
+    }
+  })
+}
+
 test "an address that stops answering shows why and since when, until it answers again" {
   with_server(() => {
     Peers.answer("10.0.0.1", "x", [])

@@ -357,6 +357,22 @@ test "each long word is shortened in a port's name, and nothing else is" {
   })
 }
 
+test "a port's name is too long or not as it was sent, before it's shortened" {
+  with_server(() => {
+    ones = "1".repeat(240)
+    link = "ap:eth0 lab:Gi{ones} one_sided by b"
+    add_device("10.0.0.3", "lab", ["GigabitEthernet{ones} ap eth0"])
+    expect ann().get("/addresses/10.0.0.3").text_at("status") == "answering"
+    expect listed_links() == [link]
+
+    Peers.answer("10.0.0.3", "lab", ["GigabitEthernet{ones}1 ap eth0"])
+    wait_for_next_polls()
+    address = ann().get("/addresses/10.0.0.3")
+    expect address.text_at("status") == "failing" and address.text_at("failure") == "bad_reply"
+    expect listed_links() == ["{link}, stale"]
+  })
+}
+
 // ## The beginning
 
 // The rows as they are after `others_answer`. The database's rules only let them be added together.
@@ -449,6 +465,51 @@ test "unregistering records all that goes, and who took it away" {
       ]
 
     expect listed_changes().size == 6
+  })
+}
+
+// core has stopped seeing its phone, but its second address went dead before that.
+fn with_dead_address(scene: fn()) {
+  with_server(() => {
+    add_device("10.0.0.1", "core", ["1 edge 7", "2 phone eth0"])
+    add_device("10.0.0.2", "edge", [])
+    add_device("10.0.1.1", "core", ["1 edge 7", "2 phone eth0"])
+    Peers.switch_off("10.0.1.1")
+    wait_for_next_polls()
+    Peers.answer("10.0.0.1", "core", ["1 edge 7"])
+    wait_for_next_polls()
+    scene()
+  })
+}
+
+test "a link that only a dead address reports is stale, and goes when that's unregistered" {
+  with_dead_address(() => {
+    to_phone = "core:2 phone:eth0 one_sided by a, stale"
+    expect listed_nodes(`device = "core"`) == [core_twice]
+    expect listed_links() == ["{cable} one_sided by a", to_phone]
+    expect added_by(() => { expect ann().delete("/addresses/10.0.1.1").status() == 204 }) == [
+      "unregistered 10.0.1.1 ann: changed {core_twice} -> {core}",
+      "unregistered 10.0.1.1 ann: removed phone unpolled at [] -> null",
+      "unregistered 10.0.1.1 ann: removed {to_phone} -> null",
+    ]
+  })
+}
+
+test "an address that's registered again starts afresh, and keeps its changes" {
+  with_dead_address(() => {
+    expect ann().delete("/addresses/10.0.1.1").status() == 204
+    earlier = found_by(`ip = "10.0.1.1"`)
+    added = register("10.0.1.1")
+    expect added.status() == 201 and added.text_at("status") == "pending"
+
+    wait_for_first_polls()
+    polled = ann().get("/addresses/10.0.1.1")
+    expect polled.text_at("status") == "failing" and polled.text_at("failure") == "unreachable"
+    for field in ["device", "last_answered_at"] {
+      expect added.json_at(field) == "null" and polled.json_at(field) == "null"
+    }
+
+    expect earlier.size == 4 and found_by(`ip = "10.0.1.1"`) == earlier
   })
 }
 

@@ -40,6 +40,35 @@ test "a list's own parameters may be empty, and the other routes ignore any" {
   })
 }
 
+test "a list names the parameter that's wrong, and first one that it doesn't take" {
+  with_server(() => {
+    for path in ["/links", "/nodes", "/addresses", "/changes"] {
+      expect ann().get("{path}?limit=1000").status() == 200
+      for (query, field) in [
+        ("limit=1001", "limit"),
+        ("limit=", "limit"),
+        ("filter=stale&filter=stale", "filter"),
+        ("limit=0&asof=1", "asof"),
+        ("filter=(&asof=1", "asof"),
+      ] {
+        refused = ann().get("{path}?{query}")
+        expect (query, refused.status(), refused.text_at("field")) == (query, 400, field)
+      }
+    }
+  })
+}
+
+test "a bad as_of is refused before a bad filter, unless the list ignores it" {
+  with_server(() => {
+    for path in ["/links", "/nodes", "/addresses"] {
+      expect ann().get("{path}?as_of=x&filter=(").text_at("error").starts_with("as_of is")
+    }
+
+    refused = ann().get("/changes?as_of=x&filter=(")
+    expect refused.status() == 400 and refused.body == ann().get("/changes?filter=(").body
+  })
+}
+
 // ## Drawn parameters
 
 // /links refuses each of these values, which shows that the parameter was read.

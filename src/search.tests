@@ -86,6 +86,19 @@ test "links are found by their state, and by which end reports them" {
   })
 }
 
+test "a link that a polled device fails to report is told from a link to a phone" {
+  with_server(() => {
+    Peers.answer("10.0.0.1", "core", ["1 edge 7", "2 phone eth0"])
+    Peers.answer("10.0.0.2", "edge", [])
+    for n in 1..=2 { _ = register("10.0.0.{n}") }
+    wait_for_first_polls()
+
+    to_edge = "core:1 edge:7 one_sided by a"
+    expect listed_links(`state = "one_sided"`) == [to_edge, "core:2 phone:eth0 one_sided by a"]
+    expect listed_links(`not reported and node.status != "unpolled"`) == [to_edge]
+  })
+}
+
 test "engineers see which devices and addresses have stopped answering" {
   with_network(() => {
     expect listed_nodes(`status = "silent"`) == ["z silent at [10.0.0.3]"]
@@ -179,6 +192,64 @@ test "a search's limits count what was typed, and not the spellings that it's tr
       })
 
       expect statuses[0] == statuses[1]
+    }
+  })
+}
+
+test "a search may have as many addresses and comparisons as its list allows, and no more" {
+  with_server(() => {
+    for (list, term, most) in [
+      ("/links?", "address.ip = '10.9.0.N'", 25),
+      ("/links?as_of=2100-01-01T00:00:00Z&", "address.ip = '10.9.0.N'", 25),
+      ("/nodes?", "address.ip = '10.9.0.N'", 50),
+      ("/nodes?as_of=2100-01-01T00:00:00Z&", "address.ip = '10.9.0.N'", 50),
+      ("/nodes?", "device = 'N'", 500),
+      ("/addresses?", "device = 'N'", 500),
+    ] {
+      for (count, status) in [(most, 200), (most + 1, 400)] {
+        filter = List.filled_by(count, n => term.replace("N", "{n}")).join(" or ")
+        expect (list, ann().get("{list}filter={filter.percent_encode()}").status())
+          == (list, status)
+      }
+    }
+
+    names = "device in ({List.filled_by(600, n => "'{n}'").join(", ")})"
+    expect ann().get("/nodes?filter={names.percent_encode()}").status() == 200
+  })
+}
+
+test "a search can't name the column that puts addresses in order" {
+  with_server(() => {
+    for (list, filter) in [
+      ("/links?", `address.ip_order = ""`),
+      ("/links?as_of=2100-01-01T00:00:00Z&", `address.ip_order = ""`),
+      ("/nodes?", `address.ip_order = ""`),
+      ("/nodes?as_of=2100-01-01T00:00:00Z&", `address.ip_order = ""`),
+      ("/changes?", `ip_order = ""`),
+    ] {
+      expect (list, ann().get("{list}filter={filter.percent_encode()}").status()) == (list, 400)
+    }
+  })
+}
+
+test "a search with two mistakes is told of the one that's checked first" {
+  with_server(() => {
+    past = "/links?as_of=2020-01-01T00:00:00Z&"
+    for (list, filter, told) in [
+      (past, `address.failure = null or state = "x"`, "state is confirmed or one_sided"),
+      (past, `colour = 1 or address.failure = null`, "with as_of, an address only has its ip"),
+      (past, `address.ip < "10.0" or colour = 1`, "there's no field named colour"),
+      (past, `address.ip < "10.0"`, "only compare an ip with a whole address"),
+      ("/changes?", `ip_order = "" or colour = 1`, "there's no field named ip_order"),
+
+      // These relations don't exist.
+      (past, `nodes.status = "answering"`, "there's no relation named nodes"),
+      (past, `nodes.status = "silent"`, "an address's status is"),
+      (past, `peer_node.status = "failing"`, "a node's status is"),
+      (past, `peer_address.failure = null`, "with as_of, an address only has its ip"),
+    ] {
+      refused = ann().get("{list}filter={filter.percent_encode()}")
+      expect (filter, refused.status(), refused.contains(told)) == (filter, 400, true)
     }
   })
 }
