@@ -1,7 +1,6 @@
 // The map as it was. Whatever was on it at some time is either still there, unchanged, or is the
 // `before` of a later change. So nothing has to be replayed.
 import error
-import filters { Filter, Name }
 import sql { Row }
 import time { Timestamp }
 import server/db
@@ -91,37 +90,4 @@ pub data Address is Row { ip: Text, device: Text }
 
 pub fn addresses(then: Moment) -> sql.Rows<Address> {
   "select unnest(addresses) as ip, device from {nodes(then)}"
-}
-
-// ## Searches
-
-// Each `node` or `address` in a search works out the past nodes again. So those that are joined by
-// `or` become one.
-pub fn with_fewer_reads(search: Filter) -> Filter {
-  match search {
-    :all_of(parts) => :all_of(parts.map(part => with_fewer_reads(part)))
-    :none_of(parts) => :none_of(parts.map(part => with_fewer_reads(part)))
-    :any_of(parts) => {
-      var others = List<Filter>(), related = Map<Name, List<Filter>>()
-      for part in parts {
-        match part {
-          :exists(relation, inner) => related.get_or_insert(relation, []).push(inner)
-          else => others.push(with_fewer_reads(part))
-        }
-      }
-
-      for relation, inners in related { others.push(:exists(relation, :any_of(inners))) }
-      :any_of(others)
-    }
-    :exists(_, _) | :compare(_, _, _) | :one_of(_, _) | :is_null(_) => search
-  }
-}
-
-test "only the same relation's alternatives are joined" {
-  expect with_fewer_reads(filters.parse(`a.x or stale or b.x or a.y or (a.x and a.z)`)) == :any_of([
-    filters.parse("stale"),
-    filters.parse("a.x and a.z"),
-    filters.parse("a.any(x or y)"),
-    :exists(Name { text: "b" }, :any_of([filters.parse("x")])),
-  ])
 }

@@ -11,12 +11,13 @@ import server/http { SignedIn }
 import server/owned
 import server/verbs { Verbs }
 import ./addresses { Address }
-import ./any_spelling
+import ./search/any_spelling
 import ./devices { Failure }
-import ./either_end
+import ./search/either_end
 import ./history { Cause, Change, Kind, Subject }
 import ./past_map { LinkAt }
-import ./ranges
+import ./search/fewer_reads
+import ./search/ranges
 import ./saved_map { Link, Node }
 import ./topology { Reporter, State }
 import ./turns
@@ -141,7 +142,7 @@ fn query_for(table: Str, typed: Filter, then: Moment? = none) -> db_query.Query 
 
   _ = db_query.build(table, typed, [], name => table_for(name, then, hides_order: true))
   var filter = any_spelling.allowed_in(ranges.as_meant(typed))
-  if then is not none { filter = past_map.with_fewer_reads(filter) }
+  if then is not none { filter = fewer_reads.with_relations_joined(filter) }
   limits = db_query.Limits { max_terms: system.no_limit, max_depth: system.no_limit }
   db_query.build(table, filter, [], name => table_for(name, then, hides_order: false), limits)
 }

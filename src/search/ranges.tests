@@ -1,7 +1,7 @@
 // A search by a day or a range of addresses finds all that lies in it, and nothing else.
 import json
 import server/scenarios { Peers }
-import ./helpers {
+import ../helpers {
   FakeSimulator, ann, listed_changes, listed_links, listed_nodes, register, save_change_at,
   wait_for_next_polls, with_server,
 }

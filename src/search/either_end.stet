@@ -2,6 +2,7 @@
 // and which as b. So a search is about one end, and finds a link if either end passes all of it.
 // `device = "x" and port = "1"` then doesn't find a link with x at one end and port 1 at the other.
 import filters { Filter, Name, Operand }
+import ./walk
 
 data Side { near: Str, far: Str, peer_column: Str }
 
@@ -9,19 +10,17 @@ data Side { near: Str, far: Str, peer_column: Str }
 // of a search would have to read all of it. `peer` is read from the far end's `peer_column`.
 pub fn passes(search: Filter, peer_column: Str = "device") -> Filter {
   sides = [Side { near: "a", far: "b", peer_column }, Side { near: "b", far: "a", peer_column }]
-  :any_of(sides.map(side => side.filter(search, 0)))
+  :any_of(sides.map(side => walk.rewritten(search, (part, depth) => side.part(part, depth))))
 }
 
-// `depth` is how many relations the filter is inside.
-fn Side.filter(self, filter: Filter, depth: Int) -> Filter {
-  match filter {
-    :all_of(parts) => :all_of(parts.map(part => @filter(part, depth)))
-    :any_of(parts) => :any_of(parts.map(part => @filter(part, depth)))
-    :none_of(parts) => :none_of(parts.map(part => @filter(part, depth)))
+// `depth` is how many relations the part is inside.
+fn Side.part(self, take part: Filter, depth: Int) -> Filter {
+  match take part {
     :compare(left, how, right) => :compare(@operand(left, depth), how, @operand(right, depth))
     :one_of(operand, values) => :one_of(@operand(operand, depth), values)
     :is_null(operand) => :is_null(@operand(operand, depth))
-    :exists(relation, inner) => :exists(@renamed(relation, depth), @filter(inner, depth + 1))
+    :exists(relation, inner) => :exists(@renamed(relation, depth), inner)
+    other => other
   }
 }
 

@@ -6,19 +6,16 @@ import error
 import filters { Comparison, Filter, Name, Operand }
 import sql { Row }
 import time { Date }
+import ./walk
 
 // db_query has already checked that the search's two sides can be compared.
 pub fn as_meant(search: Filter) -> Filter {
-  match search {
-    :all_of(parts) => :all_of(parts.map(part => as_meant(part)))
-    :any_of(parts) => :any_of(parts.map(part => as_meant(part)))
-    :none_of(parts) => :none_of(parts.map(part => as_meant(part)))
-    :exists(relation, inner) => :exists(relation, as_meant(inner))
+  walk.rewritten(search, (part, _) => match part {
     :compare(left, how, right) => compare(left, how, right)
     :one_of(operand, values) if values.any(value => value is :date(_)) =>
       :any_of(values.map(value => compare(operand, :equal, :value(value))))
-    :one_of(_, _) | :is_null(_) => search
-  }
+    else => part
+  })
 }
 
 fn compare(left: Operand, how: Comparison, right: Operand) -> Filter {

@@ -3,22 +3,19 @@
 // The history keeps the long port names that an older version saved, so those are looked for too.
 import addr
 import filters { Comparison, Filter, Name, Operand, Value }
-import ./addresses
-import ./chassis
-import ./port_name
+import ../addresses
+import ../chassis
+import ../port_name
+import ./walk
 
 // A search of links or changes has been through either_end.stet, which renames its fields.
 pub fn allowed_in(search: Filter) -> Filter {
-  match search {
-    :all_of(parts) => :all_of(parts.map(part => allowed_in(part)))
-    :any_of(parts) => :any_of(parts.map(part => allowed_in(part)))
-    :none_of(parts) => :none_of(parts.map(part => allowed_in(part)))
-    :exists(relation, inner) => :exists(relation, allowed_in(inner))
+  walk.rewritten(search, (part, _) => match part {
     :compare(left, how, right) => compare(left, how, right)
     :one_of(:field(field), values) =>
       :one_of(:field(field), values + values.filter_map(value => respelled(field, value)))
-    :one_of(:value(_), _) | :is_null(_) => search
-  }
+    else => part
+  })
 }
 
 fn compare(left: Operand, how: Comparison, right: Operand) -> Filter {
