@@ -15,7 +15,7 @@ import ./search/any_spelling
 import ./devices { Failure }
 import ./search/either_end
 import ./history { Cause, Change, Kind, Subject }
-import ./past_map { LinkAt }
+import ./map_at { LinkAt }
 import ./search/fewer_reads
 import ./search/ranges
 import ./saved_map { Link, Node }
@@ -59,7 +59,7 @@ data Search is http.Query { filter: Text = "" }
 data When is http.Query { as_of: Text?? = none }
 
 // Returns none for the present.
-fn When.time(self) -> Moment? { past_map.parse_time((try @as_of) else "") }
+fn When.time(self) -> Moment? { map_at.parse_time((try @as_of) else "") }
 
 fn list_links(
   engineer: SignedIn<Text>,
@@ -74,7 +74,7 @@ fn list_links(
 
   // db_query's own pages can't go on from a key of over 1,000 bytes once its link has gone.
   turns.as_engineer(engineer, () => {
-    past_map.page<Link>(then, found, "a_device, a_port, b_device, b_port", paging.page())
+    map_at.page<Link>(then, found, "a_device, a_port, b_device, b_port", paging.page())
   })
 }
 
@@ -91,8 +91,8 @@ fn list_nodes(
   then = when.time()
   filter = search.parsed("nodes", then)
   keys = query_for("nodes", filter, then).rows<NodeKey>()
-  found = past_map.nodes(then).where("device in (select found.device from {keys} found)")
-  turns.as_engineer(engineer, () => past_map.page<Node>(then, found, "device", paging.page()))
+  found = map_at.nodes(then).where("device in (select found.device from {keys} found)")
+  turns.as_engineer(engineer, () => map_at.page<Node>(then, found, "device", paging.page()))
 }
 
 fn list_addresses(
@@ -227,7 +227,7 @@ data SearchedLink is Row { link: Link, a_reported: Bool, b_reported: Bool }
 fn links_table(then: Moment?) -> Table {
   links: sql.Rows<SearchedLink> = """
     select *, reported_by <> {Reporter.b} as a_reported, reported_by <> {Reporter.a} as b_reported
-    from {past_map.links(then)}
+    from {map_at.links(then)}
     """
 
   db_query.table(
@@ -256,7 +256,7 @@ fn links_table(then: Moment?) -> Table {
 
 fn nodes_table(then: Moment?) -> Table {
   db_query.table(
-    past_map.nodes(then),
+    map_at.nodes(then),
     fields: [column("device", :text), column("status", :text)],
     rule: filters.everything(),
     key: ["device"],
@@ -284,10 +284,10 @@ fn addresses_table(hides_order: Bool) -> Table {
   )
 }
 
-data SearchedPastAddress is Row { address: past_map.Address, ip_order: Text }
+data SearchedPastAddress is Row { address: map_at.PastAddress, ip_order: Text }
 
 fn past_addresses_table(then: Moment, hides_order: Bool) -> Table {
-  past: sql.Rows<SearchedPastAddress> = ranges.with_ip_order(past_map.addresses(then))
+  past: sql.Rows<SearchedPastAddress> = ranges.with_ip_order(map_at.past_addresses(then))
   db_query.table(
     past,
     fields: [

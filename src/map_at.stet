@@ -1,5 +1,6 @@
-// The map as it was. Whatever was on it at some time is either still there, unchanged, or is the
-// `before` of a later change. So nothing has to be replayed.
+// The map at a time, or for an `as_of` of none, as it is now. Whatever was on it at some time is
+// either still there, unchanged, or is the `before` of a later change. So nothing has to be
+// replayed.
 import error
 import sql { Row }
 import time { Timestamp }
@@ -20,7 +21,7 @@ pub fn parse_time(as_of: Str) -> Moment {
   parsed.moment()
 }
 
-// Reads a page of what a search found in the map at a time, or for none, as it is now.
+// Reads a page of what a search found in the map.
 pub inline fn page<R: Row>(
   as_of: Moment?,
   found: any sql.Readable,
@@ -41,7 +42,7 @@ pub inline fn page<R: Row>(
   })
 }
 
-// ## The rows at a time, or for none, as they are now
+// ## Nodes and links
 
 pub data NodeAt is Row { node: Node }
 pub data LinkAt is Row { link: Link }
@@ -86,8 +87,8 @@ pub fn links(as_of: Moment?) -> sql.Rows<LinkAt> {
 // ## Past addresses
 
 // This is all that the history knows of one.
-pub data Address is Row { ip: Text, device: Text }
+pub data PastAddress is Row { ip: Text, device: Text }
 
-pub fn addresses(then: Moment) -> sql.Rows<Address> {
+pub fn past_addresses(then: Moment) -> sql.Rows<PastAddress> {
   "select unnest(addresses) as ip, device from {nodes(then)}"
 }
