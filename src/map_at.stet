@@ -3,23 +3,9 @@
 // replayed.
 import error
 import sql { Row }
-import time { Timestamp }
 import server/db
 import ./history
 import ./saved_map { Link, Node }
-
-// Reads a request's `as_of`.
-pub fn parse_time(as_of: Str) -> Moment {
-  parsed = Timestamp.parse(as_of) catch e {
-    // Its offset took it into the year 10000, which is as much the future as the end of 9999.
-    if e is :too_large and as_of.starts_with("9999") { return Moment.from_ms(time.max_millis) }
-    fail error.bad_request(
-      "as_of is a time such as 2027-01-06T18:00:00Z, with %2B for a + in a URL"
-    )
-  }
-
-  parsed.moment()
-}
 
 // Reads a page of what a search found in the map.
 pub inline fn page<R: Row>(

@@ -1,0 +1,146 @@
+// What a search can name: each table's fields and relations.
+import filters
+import sql { Row }
+import server/db_query { Table, column, relation }
+import ../addresses { Address }
+import ../history { Subject }
+import ../map_at
+import ../saved_map { Link }
+import ../topology { Reporter }
+import ./ranges
+
+pub fn table_for(name: Str, then: Moment?, hides_order: Bool) -> Table {
+  from constants
+
+  match name {
+    "links" => links_table(then)
+    "nodes" => nodes_table(then)
+    "addresses" => if then is some(time) {
+      past_addresses_table(time, hides_order)
+    } else {
+      addresses_table(hides_order)
+    }
+    "changes" => changes_table(hides_order)
+    else => panic("every relation leads to one of these tables")
+  }
+}
+
+data SearchedLink is Row { link: Link, a_reported: Bool, b_reported: Bool }
+
+fn links_table(then: Moment?) -> Table {
+  links: sql.Rows<SearchedLink> = """
+    select *, reported_by <> {Reporter.b} as a_reported, reported_by <> {Reporter.a} as b_reported
+    from {map_at.links(then)}
+    """
+
+  db_query.table(
+    links,
+    fields: [
+      column("a_device", :text),
+      column("a_port", :text),
+      column("a_reported", :bool),
+      column("b_device", :text),
+      column("b_port", :text),
+      column("b_reported", :bool),
+      column("state", :text),
+      column("reported_by", :text),
+      column("stale", :bool),
+    ],
+    rule: filters.everything(),
+    key: ["a_device", "a_port", "b_device", "b_port"],
+    relations: [
+      relation("a_node", "a_device", "nodes", "device"),
+      relation("a_address", "a_device", "addresses", "device"),
+      relation("b_node", "b_device", "nodes", "device"),
+      relation("b_address", "b_device", "addresses", "device"),
+    ],
+  )
+}
+
+fn nodes_table(then: Moment?) -> Table {
+  db_query.table(
+    map_at.nodes(then),
+    fields: [column("device", :text), column("status", :text)],
+    rule: filters.everything(),
+    key: ["device"],
+    relations: [relation("address", "device", "addresses", "device")],
+  )
+}
+
+data SearchedAddress is Row { address: Address, ip_order: Text }
+
+fn addresses_table(hides_order: Bool) -> Table {
+  registered: sql.Rows<SearchedAddress> = ranges.with_ip_order(addresses.registered())
+  db_query.table(
+    registered,
+    fields: [
+      column("ip", :text),
+      column("ip_order", :text, is_hidden: hides_order),
+      column("status", :text),
+      column("failure", :text),
+      column("device", :text),
+      column("last_polled_at", :time),
+      column("last_answered_at", :time),
+    ],
+    rule: filters.everything(),
+    key: ["ip"],
+  )
+}
+
+data SearchedPastAddress is Row { address: map_at.PastAddress, ip_order: Text }
+
+fn past_addresses_table(then: Moment, hides_order: Bool) -> Table {
+  past: sql.Rows<SearchedPastAddress> = ranges.with_ip_order(map_at.past_addresses(then))
+  db_query.table(
+    past,
+    fields: [
+      column("ip", :text),
+      column("ip_order", :text, is_hidden: hides_order),
+      column("device", :text),
+    ],
+    rule: filters.everything(),
+    key: ["ip"],
+  )
+}
+
+data OrderedChange is Row { number: Int, saved: history.Saved, ip_order: Text? }
+data SearchedChange is Row { change: OrderedChange, a_peer: Text?, b_peer: Text? }
+
+fn changes_table(hides_order: Bool) -> Table {
+  ordered: sql.Rows<OrderedChange> = ranges.with_ip_order(history.changes())
+
+  // A node's device is at both ends, but it isn't its own peer.
+  changes: sql.Rows<SearchedChange> = """
+    select *, case when subject = {Subject.link} then a_device end as a_peer,
+      case when subject = {Subject.link} then b_device end as b_peer
+    from {ordered}
+    """
+
+  db_query.table(
+    changes,
+    fields: [
+      column("number", :int),
+      column("at", :time),
+      column("subject", :text),
+      column("kind", :text),
+      column("cause", :text),
+      column("ip", :text),
+      column("ip_order", :text, is_hidden: hides_order),
+      column("engineer", :text),
+      column("a_device", :text),
+      column("a_port", :text),
+      column("a_peer", :text),
+      column("b_device", :text),
+      column("b_port", :text),
+      column("b_peer", :text),
+      column("state", :text),
+      column("stale", :bool),
+      column("status", :text),
+      column("old_state", :text),
+      column("old_stale", :bool),
+      column("old_status", :text),
+    ],
+    rule: filters.everything(),
+    key: ["number"],
+  )
+}
