@@ -1,24 +1,16 @@
-// The routes that list links, nodes, addresses and changes, and the searches that engineers type
-// for them.
+// The routes that list links, nodes, addresses and changes. search/steps.stet turns what an
+// engineer types into a list's query.
 import error
-import filters { Filter }
 import sql { Row }
-import system
 import server/db { Page }
-import server/db_query
 import server/http { SignedIn }
 import server/verbs { Verbs }
 import ./addresses { Address }
 import ./history { Change }
 import ./map_at { LinkAt }
 import ./saved_map { Link, Node }
-import ./search/any_spelling
-import ./search/checks
-import ./search/either_end
-import ./search/fewer_reads
 import ./search/parameters { NoOtherParameters, Paging, Search, When }
-import ./search/ranges
-import ./search/schema
+import ./search/steps
 import ./turns
 
 pub fn add_routes(edit router: http.Router<Text>) {
@@ -36,8 +28,7 @@ fn list_links(
   paging: Paging,
 ) -> Page<Link> {
   then = when.time()
-  filter = either_end.passes(parsed(search, "links", then))
-  found = query_for("links", filter, then).rows<LinkAt>()
+  found = steps.query_for(:links, search.filter, then).rows<LinkAt>()
 
   // db_query's own pages can't go on from a key of over 1,000 bytes once its link has gone.
   turns.as_engineer(engineer, () => {
@@ -56,8 +47,7 @@ fn list_nodes(
   paging: Paging,
 ) -> Page<Node> {
   then = when.time()
-  filter = parsed(search, "nodes", then)
-  keys = query_for("nodes", filter, then).rows<NodeKey>()
+  keys = steps.query_for(:nodes, search.filter, then).rows<NodeKey>()
   found = map_at.nodes(then).where("device in (select found.device from {keys} found)")
   turns.as_engineer(engineer, () => map_at.page<Node>(then, found, "device", paging.page()))
 }
@@ -73,7 +63,7 @@ fn list_addresses(
     fail error.bad_request("as_of is only for /links and /nodes")
   }
 
-  query = query_for("addresses", parsed(search, "addresses"))
+  query = steps.query_for(:addresses, search.filter)
   turns.as_engineer(engineer, () => query.page<Address>(paging.page()))
 }
 
@@ -86,36 +76,9 @@ fn list_changes(
   search: Search,
   paging: Paging,
 ) -> Page<Change> {
-  filter = either_end.passes(parsed(search, "changes"), peer_column: "peer")
-  query = query_for("changes", filter)
+  query = steps.query_for(:changes, search.filter)
   turns.as_engineer(engineer, () => {
     keys = query.page<ChangeKey>(paging.page())
     Page { items: history.with_numbers(keys.items.map(key => key.number)), next: keys.next }
   })
-}
-
-fn parsed(search: Search, table: Str, then: Moment? = none) -> Filter {
-  if search.filter.is_blank() { return filters.everything() }
-  filter = filters.parse(search.filter)  // This also limits its depth.
-  checks.check_choices([table], filter)
-  if then is not none { checks.check_past_addresses(filter) }
-  filter
-}
-
-// A search is checked as it's typed. Days and other spellings then make it larger and deeper than
-// the limits allow, and ranges of addresses have it name `ip_order`.
-fn query_for(table: Str, typed: Filter, then: Moment? = none) -> db_query.Query {
-  from constants
-
-  _ = db_query.build(table, typed, [], name => schema.table_for(name, then, hides_order: true))
-  var filter = any_spelling.allowed_in(ranges.as_meant(typed))
-  if then is not none { filter = fewer_reads.with_relations_joined(filter) }
-  limits = db_query.Limits { max_terms: system.no_limit, max_depth: system.no_limit }
-  db_query.build(
-    table,
-    filter,
-    [],
-    name => schema.table_for(name, then, hides_order: false),
-    limits,
-  )
 }

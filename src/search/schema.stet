@@ -9,28 +9,31 @@ import ../saved_map { Link }
 import ../topology { Reporter }
 import ./ranges
 
-pub fn table_for(name: Str, then: Moment?, hides_order: Bool) -> Table {
+// Each list searches the table of its name.
+pub type Listing = links | nodes | addresses | changes
+
+// The tables at a time, or for none, as they are now. An engineer can't name `ip_order`, which is
+// only for ranges.stet. A table's rule could read it while it's hidden, but makes slower SQL.
+pub data Schema { as_of: Moment?, has_ip_order: Bool = false }
+
+pub fn Schema.table_for(self, name: Str) -> Table {
   from constants
 
-  match name {
-    "links" => links_table(then)
-    "nodes" => nodes_table(then)
-    "addresses" => if then is some(time) {
-      past_addresses_table(time, hides_order)
-    } else {
-      addresses_table(hides_order)
-    }
-    "changes" => changes_table(hides_order)
-    else => panic("every relation leads to one of these tables")
+  listing = Listing.from_name(name) else panic("every relation leads to one of these tables")
+  match listing {
+    :links => @links()
+    :nodes => @nodes()
+    :addresses => if @as_of is some(then) { @past_addresses(then) } else { @addresses() }
+    :changes => @changes()
   }
 }
 
 data SearchedLink is Row { link: Link, a_reported: Bool, b_reported: Bool }
 
-fn links_table(then: Moment?) -> Table {
+fn Schema.links(self) -> Table {
   links: sql.Rows<SearchedLink> = """
     select *, reported_by <> {Reporter.b} as a_reported, reported_by <> {Reporter.a} as b_reported
-    from {map_at.links(then)}
+    from {map_at.links(@as_of)}
     """
 
   db_query.table(
@@ -57,9 +60,9 @@ fn links_table(then: Moment?) -> Table {
   )
 }
 
-fn nodes_table(then: Moment?) -> Table {
+fn Schema.nodes(self) -> Table {
   db_query.table(
-    map_at.nodes(then),
+    map_at.nodes(@as_of),
     fields: [column("device", :text), column("status", :text)],
     rule: filters.everything(),
     key: ["device"],
@@ -69,13 +72,13 @@ fn nodes_table(then: Moment?) -> Table {
 
 data SearchedAddress is Row { address: Address, ip_order: Text }
 
-fn addresses_table(hides_order: Bool) -> Table {
+fn Schema.addresses(self) -> Table {
   registered: sql.Rows<SearchedAddress> = ranges.with_ip_order(addresses.registered())
   db_query.table(
     registered,
     fields: [
       column("ip", :text),
-      column("ip_order", :text, is_hidden: hides_order),
+      column("ip_order", :text, is_hidden: not @has_ip_order),
       column("status", :text),
       column("failure", :text),
       column("device", :text),
@@ -89,13 +92,13 @@ fn addresses_table(hides_order: Bool) -> Table {
 
 data SearchedPastAddress is Row { address: map_at.PastAddress, ip_order: Text }
 
-fn past_addresses_table(then: Moment, hides_order: Bool) -> Table {
+fn Schema.past_addresses(self, then: Moment) -> Table {
   past: sql.Rows<SearchedPastAddress> = ranges.with_ip_order(map_at.past_addresses(then))
   db_query.table(
     past,
     fields: [
       column("ip", :text),
-      column("ip_order", :text, is_hidden: hides_order),
+      column("ip_order", :text, is_hidden: not @has_ip_order),
       column("device", :text),
     ],
     rule: filters.everything(),
@@ -106,7 +109,7 @@ fn past_addresses_table(then: Moment, hides_order: Bool) -> Table {
 data OrderedChange is Row { number: Int, saved: history.Saved, ip_order: Text? }
 data SearchedChange is Row { change: OrderedChange, a_peer: Text?, b_peer: Text? }
 
-fn changes_table(hides_order: Bool) -> Table {
+fn Schema.changes(self) -> Table {
   ordered: sql.Rows<OrderedChange> = ranges.with_ip_order(history.changes())
 
   // A node's device is at both ends, but it isn't its own peer.
@@ -125,7 +128,7 @@ fn changes_table(hides_order: Bool) -> Table {
       column("kind", :text),
       column("cause", :text),
       column("ip", :text),
-      column("ip_order", :text, is_hidden: hides_order),
+      column("ip_order", :text, is_hidden: not @has_ip_order),
       column("engineer", :text),
       column("a_device", :text),
       column("a_port", :text),
