@@ -6,6 +6,7 @@ import filters { Comparison, Filter, Name, Operand, Value }
 import ../addresses
 import ../chassis
 import ../port_name
+import ./fields
 import ./walk
 
 // A search of links or changes has been through either_end.stet, which renames its fields.
@@ -60,14 +61,13 @@ fn with_value(left: Operand, how: Comparison, right: Operand, value: Value) -> F
 // Returns none unless the value is a whole name that the field may hold in another spelling.
 fn respelled(field: Name, value: Value) -> Value? {
   :text(typed) = value else return none
-  if port_in(field, value) is some(parts) {
-    return :text(if typed == parts.long() { parts.short() } else { parts.long() })
-  }
-
-  spelling = match field.text {
-    "device" | "a_device" | "b_device" | "a_peer" | "b_peer" => chassis.spelling(typed)
-    "ip" => addresses.spelling(try addr.parse(typed))
-    else => return none
+  spelling = match try fields.content_of(field.text) {
+    :device => chassis.spelling(typed)
+    :ip => addresses.spelling(try addr.parse(typed))
+    :port => {
+      parts = try port_name.parts_of(typed)
+      if typed == parts.long() { parts.short() } else { parts.long() }
+    }
   }
 
   if spelling == typed { none } else { :text(spelling) }
@@ -75,7 +75,7 @@ fn respelled(field: Name, value: Value) -> Value? {
 
 fn port_in(field: Name, value: Value) -> port_name.Parts? {
   :text(typed) = value else return none
-  if field.text is not "a_port" | "b_port" { return none }
+  if fields.content_of(field.text) != :port { return none }
   port_name.parts_of(typed)
 }
 

@@ -2,45 +2,38 @@
 // and which as b. So a search is about one end, and finds a link if either end passes all of it.
 // `device = "x" and port = "1"` then doesn't find a link with x at one end and port 1 at the other.
 import filters { Filter, Name, Operand }
+import ./fields { Side }
 import ./walk
 
-data Side { near: Str, far: Str, peer_column: Str }
-
 // Returns a filter on a link's own columns. A table of ends would need no rewriting, but each page
-// of a search would have to read all of it. `peer` is read from the far end's `peer_column`.
+// of a search would have to read all of it.
 pub fn passes(search: Filter, peer_column: Str = "device") -> Filter {
   sides = [Side { near: "a", far: "b", peer_column }, Side { near: "b", far: "a", peer_column }]
-  :any_of(sides.map(side => walk.rewritten(search, (part, depth) => side.part(part, depth))))
+  :any_of(sides.map(side => walk.rewritten(search, (part, depth) => part_at(side, part, depth))))
 }
 
 // `depth` is how many relations the part is inside.
-fn Side.part(self, take part: Filter, depth: Int) -> Filter {
+fn part_at(side: Side, take part: Filter, depth: Int) -> Filter {
   match take part {
-    :compare(left, how, right) => :compare(@operand(left, depth), how, @operand(right, depth))
-    :one_of(operand, values) => :one_of(@operand(operand, depth), values)
-    :is_null(operand) => :is_null(@operand(operand, depth))
-    :exists(relation, inner) => :exists(@renamed(relation, depth), inner)
+    :compare(left, how, right) =>
+      :compare(operand_at(side, left, depth), how, operand_at(side, right, depth))
+    :one_of(operand, values) => :one_of(operand_at(side, operand, depth), values)
+    :is_null(operand) => :is_null(operand_at(side, operand, depth))
+    :exists(relation, inner) => :exists(name_at(side, relation, depth), inner)
     other => other
   }
 }
 
-fn Side.operand(self, operand: Operand, depth: Int) -> Operand {
+fn operand_at(side: Side, operand: Operand, depth: Int) -> Operand {
   match operand {
-    :field(name) => :field(@renamed(name, depth))
+    :field(name) => :field(name_at(side, name, depth))
     :value(_) => operand
   }
 }
 
-fn Side.renamed(self, name: Name, depth: Int) -> Name {
+fn name_at(side: Side, name: Name, depth: Int) -> Name {
   if name.levels_up != depth { return name }  // It's a related row's, and not the link's.
-  text: Text = match name.text {
-    "device" | "port" | "reported" | "node" | "address" => "{@near}_{name.text}"
-    "peer" => "{@far}_{@peer_column}"
-    "peer_port" => "{@far}_port"
-    else => return name
-  }
-
-  Name { text, levels_up: name.levels_up }
+  Name { ..name, text: side.column_for(name.text) else return name }
 }
 
 test "each side's half names its own columns, and leaves a related row's alone" {

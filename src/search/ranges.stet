@@ -6,6 +6,7 @@ import error
 import filters { Comparison, Filter, Name, Operand }
 import sql { Row }
 import time { Date }
+import ./fields
 import ./walk
 
 // db_query has already checked that the search's two sides can be compared.
@@ -68,7 +69,9 @@ pub inline fn with_ip_order<R: Row + record of Row, T: sql.Named>(
     """
 }
 
-fn is_ip(operand: Operand) -> Bool { operand is :field(name) and name.text == "ip" }
+fn is_ip(operand: Operand) -> Bool {
+  operand is :field(name) and fields.content_of(name.text) == :ip
+}
 
 // Returns the `ip_order` of one side of a comparison.
 fn in_order(operand: Operand) -> Operand {

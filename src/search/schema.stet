@@ -1,16 +1,14 @@
 // What a search can name: each table's fields and relations.
 import filters
 import sql { Row }
-import server/db_query { Table, column, relation }
+import server/db_query { Table, column }
 import ../addresses { Address }
 import ../history { Subject }
 import ../map_at
 import ../saved_map { Link }
 import ../topology { Reporter }
+import ./fields { Listing, leads_to }
 import ./ranges
-
-// Each list searches the table of its name.
-pub type Listing = links | nodes | addresses | changes
 
 // The tables at a time, or for none, as they are now. An engineer can't name `ip_order`, which is
 // only for ranges.stet. A table's rule could read it while it's hidden, but makes slower SQL.
@@ -26,6 +24,12 @@ pub fn Schema.table_for(self, name: Str) -> Table {
     :addresses => if @as_of is some(then) { @past_addresses(then) } else { @addresses() }
     :changes => @changes()
   }
+}
+
+// Every relation joins one of this table's devices to the rows that have it as their `device`.
+fn by_device(relation: Str, our_device: Str) -> db_query.Relation {
+  listing = leads_to(relation) else panic("fields.stet lists every relation")
+  db_query.relation(relation, our_device, listing.name, "device")
 }
 
 data SearchedLink is Row { link: Link, a_reported: Bool, b_reported: Bool }
@@ -52,10 +56,10 @@ fn Schema.links(self) -> Table {
     rule: filters.everything(),
     key: ["a_device", "a_port", "b_device", "b_port"],
     relations: [
-      relation("a_node", "a_device", "nodes", "device"),
-      relation("a_address", "a_device", "addresses", "device"),
-      relation("b_node", "b_device", "nodes", "device"),
-      relation("b_address", "b_device", "addresses", "device"),
+      by_device("a_node", "a_device"),
+      by_device("a_address", "a_device"),
+      by_device("b_node", "b_device"),
+      by_device("b_address", "b_device"),
     ],
   )
 }
@@ -66,7 +70,7 @@ fn Schema.nodes(self) -> Table {
     fields: [column("device", :text), column("status", :text)],
     rule: filters.everything(),
     key: ["device"],
-    relations: [relation("address", "device", "addresses", "device")],
+    relations: [by_device("address", "device")],
   )
 }
 

@@ -6,8 +6,9 @@ import ./any_spelling
 import ./checks
 import ./either_end
 import ./fewer_reads
+import ./fields { Listing }
 import ./ranges
-import ./schema { Listing, Schema }
+import ./schema { Schema }
 
 // A search with several mistakes gets the 400 of the first step that finds one.
 pub fn query_for(listing: Listing, text: Str, as_of: Moment? = none) -> Query {
@@ -15,7 +16,7 @@ pub fn query_for(listing: Listing, text: Str, as_of: Moment? = none) -> Query {
 
   // Parsing also limits its depth.
   typed = if text.is_blank() { filters.everything() } else { filters.parse(text) }
-  checks.check_choices([listing.name], typed)
+  checks.check_choices([listing], typed)
   if as_of is not none { checks.check_past_addresses(typed) }
 
   by_columns = match listing {
