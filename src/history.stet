@@ -5,7 +5,7 @@ import server/db { Tx }
 import server/row
 import server/tables
 import ./differences { Difference }
-import ./saved_map { Link, Node }
+import ./saved_map { ListedLink, ListedNode }
 import ./topology { Cable, Reporter, State, Status }
 
 pub type Subject = node | link
@@ -169,11 +169,11 @@ fn Saved.after(self) -> json.RawJson? {
 }
 
 fn Saved.node(self, status: Status?, addresses: List<Text>?) -> json.RawJson? {
-  json.encode_raw(Node { device: @a_device, status: try status, addresses: try addresses })
+  json.encode_raw(ListedNode { device: @a_device, status: try status, addresses: try addresses })
 }
 
 fn Saved.link(self, state: State?, reported_by: Reporter?, stale: Bool?) -> json.RawJson? {
-  json.encode_raw(Link {
+  json.encode_raw(ListedLink {
     a_device: @a_device,
     a_port: try @a_port,
     b_device: @b_device,

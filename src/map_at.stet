@@ -5,7 +5,7 @@ import error
 import sql { Row }
 import server/db
 import ./history
-import ./saved_map { Link, Node }
+import ./saved_map { ListedLink, ListedNode }
 
 // Reads a page of what a search found in the map.
 pub inline fn page<R: Row>(
@@ -30,8 +30,8 @@ pub inline fn page<R: Row>(
 
 // ## Nodes and links
 
-pub data NodeAt is Row { node: Node }
-pub data LinkAt is Row { link: Link }
+pub data NodeAt is Row { node: ListedNode }
+pub data LinkAt is Row { link: ListedLink }
 
 pub fn nodes(as_of: Moment?) -> sql.Rows<NodeAt> {
   then = as_of else return "select device, status, addresses from {saved_map.nodes()}"

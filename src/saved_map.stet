@@ -12,10 +12,12 @@ import ./partial_merge
 import ./reports
 import ./topology { Cable, End, Report, Reporter, State, Status }
 
-pub data Node is Json, Row { device: Text, status: Status, addresses: List<Text> }
-Node is tables.Shared { name = "node" }
+// A node and a link as their tables hold them and the lists show them. topology.stet's `Node` and
+// `Link` are what the merge works out, and leave out the device or the ends that they're known by.
+pub data ListedNode is Json, Row { device: Text, status: Status, addresses: List<Text> }
+ListedNode is tables.Shared { name = "node" }
 
-pub data Link is Json, Row {
+pub data ListedLink is Json, Row {
   a_device: Text,
   a_port: Text,
   b_device: Text,
@@ -25,10 +27,10 @@ pub data Link is Json, Row {
   stale: Bool,
 }
 
-Link is tables.Shared { name = "link" }
+ListedLink is tables.Shared { name = "link" }
 
-pub fn nodes() -> sql.Rows<Node> { Node.rows().read_only() }
-pub fn links() -> sql.Rows<Link> { Link.rows().read_only() }
+pub fn nodes() -> sql.Rows<ListedNode> { ListedNode.rows().read_only() }
+pub fn links() -> sql.Rows<ListedLink> { ListedLink.rows().read_only() }
 
 // The caller has locked the address's row, so nothing else can change its report.
 pub fn record_poll(edit tx: Tx, address: Str, outcome: Outcome) {
@@ -210,31 +212,31 @@ fn merge_again(edit tx: Tx, affected: [Text], origin: Origin) {
 
 // ## Nodes
 
-data NodeRow is Row { node: Node, since: Moment }
+data NodeRow is Row { node: ListedNode, since: Moment }
 
 fn NodeRow.dated(self) -> Dated<topology.Node> {
   Dated { item: topology.Node { addresses: @node.addresses, status: @node.status }, since: @since }
 }
 
 fn nodes_of(edit tx: Tx, devices: [Text]) -> Map<Text, Dated<topology.Node>> {
-  rows = tx.all<NodeRow>("select * from {Node.rows()} where device = any({devices})")
+  rows = tx.all<NodeRow>("select * from {ListedNode.rows()} where device = any({devices})")
   Map.of(rows, row => (copy row.node.device, row.dated()))
 }
 
 fn on_map(edit tx: Tx, devices: [Text]) -> Set<Text> {
-  Set.of(tx.all<Text>("select device from {Node.rows()} where device = any({devices})"))
+  Set.of(tx.all<Text>("select device from {ListedNode.rows()} where device = any({devices})"))
 }
 
 fn write_nodes(edit tx: Tx, found: [NodeDifference], at: Moment) {
   removed = found.filter(it => it.after is none).map(it => copy it.key)
-  tx.execute("delete from {Node.rows()} where device = any({removed})")
+  tx.execute("delete from {ListedNode.rows()} where device = any({removed})")
 
   rows = found.filter_map(it => it.after.map(node => NodeRow {
-    node: Node { device: it.key, status: node.status, addresses: node.addresses },
+    node: ListedNode { device: it.key, status: node.status, addresses: node.addresses },
     since: at,
   }))
 
-  _ = tx.insert_all(Node.rows(), rows, on_conflict: """
+  _ = tx.insert_all(ListedNode.rows(), rows, on_conflict: """
     (device) do update
     set status = excluded.status, addresses = excluded.addresses, since = excluded.since
     """)
@@ -243,7 +245,7 @@ fn write_nodes(edit tx: Tx, found: [NodeDifference], at: Moment) {
 // A device that's only known from its neighbors goes with its last link.
 fn remove_if_unseen(edit tx: Tx, candidates: [Text]) -> List<NodeDifference> {
   removed = tx.execute_all<NodeRow>("""
-    delete from {Node.rows()}
+    delete from {ListedNode.rows()}
     where device = any({candidates}) and status = {Status.unpolled}
       and not exists (select from {links()} where link.a_device = node.device)
       and not exists (select from {links()} where link.b_device = node.device)
@@ -255,11 +257,11 @@ fn remove_if_unseen(edit tx: Tx, candidates: [Text]) -> List<NodeDifference> {
 
 // ## Links
 
-data LinkRow is Row { link: Link, since: Moment }
+data LinkRow is Row { link: ListedLink, since: Moment }
 
 fn links_at(edit tx: Tx, devices: [Text]) -> Map<Cable, Dated<topology.Link>> {
   rows = tx.all<LinkRow>("""
-    select * from {Link.rows()} where a_device = any({devices}) or b_device = any({devices})
+    select * from {ListedLink.rows()} where a_device = any({devices}) or b_device = any({devices})
     """)
 
   Map.of(rows, row => {
@@ -273,7 +275,7 @@ fn links_at(edit tx: Tx, devices: [Text]) -> Map<Cable, Dated<topology.Link>> {
 
 fn remove_links(edit tx: Tx, cables: [Cable]) {
   tx.execute("""
-    delete from {Link.rows()} where (a_device, a_port, b_device, b_port) in (select * from unnest(
+    delete from {ListedLink.rows()} where (a_device, a_port, b_device, b_port) in (select * from unnest(
       {cables.map(it => copy it.a.device)}::text[], {cables.map(it => copy it.a.port)}::text[],
       {cables.map(it => copy it.b.device)}::text[], {cables.map(it => copy it.b.port)}::text[]))
     """)
@@ -281,7 +283,7 @@ fn remove_links(edit tx: Tx, cables: [Cable]) {
 
 fn add_links(edit tx: Tx, found: [LinkDifference], at: Moment) {
   rows = found.filter_map(it => it.after.map(link => LinkRow {
-    link: Link {
+    link: ListedLink {
       a_device: it.key.a.device,
       a_port: it.key.a.port,
       b_device: it.key.b.device,
@@ -293,5 +295,5 @@ fn add_links(edit tx: Tx, found: [LinkDifference], at: Moment) {
     since: at,
   }))
 
-  _ = tx.insert_all(Link.rows(), rows)
+  _ = tx.insert_all(ListedLink.rows(), rows)
 }

@@ -8,7 +8,7 @@ import server/verbs { Verbs }
 import ./addresses { Address }
 import ./history { Change }
 import ./map_at { LinkAt }
-import ./saved_map { Link, Node }
+import ./saved_map { ListedLink, ListedNode }
 import ./search/parameters { NoOtherParameters, Paging, Search, When }
 import ./search/steps
 import ./turns
@@ -26,13 +26,13 @@ fn list_links(
   search: Search,
   when: When,
   paging: Paging,
-) -> Page<Link> {
+) -> Page<ListedLink> {
   then = when.time()
   found = steps.query_for(:links, search.filter, then).rows<LinkAt>()
 
   // db_query's own pages can't go on from a key of over 1,000 bytes once its link has gone.
   turns.as_engineer(engineer, () => {
-    map_at.page<Link>(then, found, "a_device, a_port, b_device, b_port", paging.page())
+    map_at.page<ListedLink>(then, found, "a_device, a_port, b_device, b_port", paging.page())
   })
 }
 
@@ -45,11 +45,11 @@ fn list_nodes(
   search: Search,
   when: When,
   paging: Paging,
-) -> Page<Node> {
+) -> Page<ListedNode> {
   then = when.time()
   keys = steps.query_for(:nodes, search.filter, then).rows<NodeKey>()
   found = map_at.nodes(then).where("device in (select found.device from {keys} found)")
-  turns.as_engineer(engineer, () => map_at.page<Node>(then, found, "device", paging.page()))
+  turns.as_engineer(engineer, () => map_at.page<ListedNode>(then, found, "device", paging.page()))
 }
 
 fn list_addresses(

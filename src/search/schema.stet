@@ -5,7 +5,7 @@ import server/db_query { Table, column }
 import ../addresses { Address }
 import ../history { Subject }
 import ../map_at
-import ../saved_map { Link }
+import ../saved_map { ListedLink }
 import ../topology { Reporter }
 import ./fields { Listing, leads_to }
 import ./ranges
@@ -32,7 +32,7 @@ fn by_device(relation: Str, our_device: Str) -> db_query.Relation {
   db_query.relation(relation, our_device, listing.name, "device")
 }
 
-data SearchedLink is Row { link: Link, a_reported: Bool, b_reported: Bool }
+data SearchedLink is Row { link: ListedLink, a_reported: Bool, b_reported: Bool }
 
 fn Schema.links(self) -> Table {
   links: sql.Rows<SearchedLink> = """
