@@ -89,13 +89,16 @@ fn remove_address(edit tx: Tx, ip: Addr, engineer: Str) {
 
 data Due is Row { id: Int, ip: Text }
 
+// The database keeps the polls that are under way by this name, so every copy has to use the same.
+const job_name: Literal = "polls"
+
 // Polls each address as soon as it's registered, and again `interval` after each poll has ended.
 pub fn poll_forever(network: Devices, interval: Duration) {
   jobs_sql.run_due(
-    "polls",
+    job_name,
     () => Addresses.rows(),
     "next_poll_at",
-    once_per: "polls",
+    once_per: "polls",  // the column that `save_poll` counts up
     begin_poll,
     job => network.poll(job.value),
     (tx, due, outcome) => save_poll(edit tx, due, outcome, interval),
@@ -136,6 +139,8 @@ fn save_poll(edit tx: Tx, found: Due?, outcome: Outcome, interval: Duration) {
     :failed(failure) => "status = {Status.failing}, failure = {failure}"
   }
 
+  // The job makes one call for each value of an address's `polls`, so each saved poll needs a new
+  // one.
   changes.add("polls = polls + 1, last_polled_at = now(), next_poll_at = now() + {interval}")
   tx.must_change("update {Addresses.rows()} set {changes} where id = {due.id}")
   saved_map.record_poll(edit tx, due.ip, outcome)

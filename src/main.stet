@@ -21,7 +21,8 @@ claim before http.Router.adds(_, route, _) {
   route.entry is :credential or route.text == "GET /healthz"
 }
 
-// Only saving a poll and unregistering an address change the map, and each has its own claims.
+// Only saving a poll and unregistering an address change the map, and each has its own claims. A
+// poll reaches `reports.remove` through `reports.save`.
 claim never uses saved_map.record_poll except [addresses.save_poll]
 claim never uses saved_map.forget_address except [addresses.remove_address]
 claim never uses reports.save except [saved_map.record_poll]

@@ -63,7 +63,7 @@ fn assemble(heads: [Head], lines: [Line]) -> List<Report> {
   reports.values()
 }
 
-// Replaces the report of its address. It mustn't list a neighbor twice.
+// Replaces the report of its address, by removing that first. It mustn't list a neighbor twice.
 pub fn save(edit tx: Tx, report: Report) {
   address = report.address
   remove(edit tx, address)

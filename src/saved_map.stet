@@ -33,6 +33,9 @@ pub fn nodes() -> sql.Rows<ListedNode> { ListedNode.rows().read_only() }
 pub fn links() -> sql.Rows<ListedLink> { ListedLink.rows().read_only() }
 
 // The caller has locked the address's row, so nothing else can change its report.
+//
+// Claims also cover the calls that a helper makes. This never calls `reports.remove` itself, but
+// `reports.save` does, to take away the report that it replaces.
 pub fn record_poll(edit tx: Tx, address: Str, outcome: Outcome) {
   require if outcome is :answered(answer) { answer.address == address }
 
