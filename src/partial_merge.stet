@@ -2,8 +2,8 @@
 // does. A proof can't see what SQL does, so the spec functions here say what its statements are
 // taken to do.
 import ./topology {
-  Cable, End, Link, Neighbor, Node, Report, has_address, has_answered, is_seen, merge_links,
-  merge_nodes, sees, still_answers, still_sees,
+  Cable, End, Link, Neighbor, Node, Report, answers_alike, has_answered, is_seen, merge_links,
+  merge_nodes, same_node, sees, still_sees,
 }
 
 // Reports were added, replaced or removed, but only those of these devices.
@@ -129,9 +129,11 @@ pub proof fn nodes_equal_whole_merge(
   if devices.has(device) {
     // The part has all of this device's addresses.
     prove answers_alike(part, later, device)
+    same_node(part, later, device)
   } else {
     // Its own reports haven't changed, so at most it's seen for the first time, or no longer.
     prove answers_alike(earlier, later, device)
+    same_node(earlier, later, device)
     if not has_answered(later, device) { same_node(part, later, device) }
   }
 }
@@ -151,27 +153,6 @@ pub proof fn same_link_stays(
   }
 
   links_equal_whole_merge(earlier, later, part, devices)
-}
-
-spec fn answers_alike(one: [Report], other: [Report], device: Text) -> Bool {
-  has_answered(one, device) == has_answered(other, device)
-    and still_answers(one, device) == still_answers(other, device)
-    and every address: Text {
-      has_address(one, device, address) == has_address(other, device, address)
-    }
-}
-
-proof fn same_node(one: [Report], other: [Report], device: Text) {
-  require answers_alike(one, other, device)
-  claim if merge_nodes(one).get(device) is some(first)
-      and merge_nodes(other).get(device) is some(second) {
-    first == second
-  }
-
-  if merge_nodes(one).get(device) is some(first)
-      and merge_nodes(other).get(device) is some(second) {
-    topology.one_listing(first.addresses, second.addresses)
-  }
 }
 
 // A device that has never answered has a node just when it has a link.

@@ -266,8 +266,35 @@ pub proof fn nodes_ignore_order(one: [Report], other: [Report]) {
   }
 }
 
+pub spec fn answers_alike(one: [Report], other: [Report], device: Text) -> Bool {
+  has_answered(one, device) == has_answered(other, device)
+    and still_answers(one, device) == still_answers(other, device)
+    and every address: Text {
+      has_address(one, device, address) == has_address(other, device, address)
+    }
+}
+
+// A device with the same addresses in both merges lists them alike. If it also answers alike, it
+// has the same node.
+pub proof fn same_node(one: [Report], other: [Report], device: Text) {
+  require every address: Text {
+    has_address(one, device, address) == has_address(other, device, address)
+  }
+
+  claim if merge_nodes(one).get(device) is some(first)
+      and merge_nodes(other).get(device) is some(second) {
+    first.addresses == second.addresses
+      and (first == second or not answers_alike(one, other, device))
+  }
+
+  if merge_nodes(one).get(device) is some(first)
+      and merge_nodes(other).get(device) is some(second) {
+    one_listing(first.addresses, second.addresses)
+  }
+}
+
 // The same addresses can be listed in order, once each, in only one way.
-pub proof fn one_listing(one: [Text], other: [Text]) {
+proof fn one_listing(one: [Text], other: [Text]) {
   require one.strictly_sorted((x, y) => x < y), other.strictly_sorted((x, y) => x < y)
   require every address in one { other.has(address) }
   require every address in other { one.has(address) }
@@ -316,23 +343,7 @@ pub proof fn failed_polls_keep_nodes(earlier: [Report], later: [Report], device:
       and (node.status == was.status or was.status is :answering and node.status is :silent)
   }
 
-  same_addresses(earlier, later, device)
-}
-
-proof fn same_addresses(one: [Report], other: [Report], device: Text) {
-  require every address: Text {
-    has_address(one, device, address) == has_address(other, device, address)
-  }
-
-  claim if merge_nodes(one).get(device) is some(first)
-      and merge_nodes(other).get(device) is some(second) {
-    first.addresses == second.addresses
-  }
-
-  if merge_nodes(one).get(device) is some(first)
-      and merge_nodes(other).get(device) is some(second) {
-    one_listing(first.addresses, second.addresses)
-  }
+  same_node(earlier, later, device)
 }
 
 // Once all of a device's addresses have failed, none of the links that it reported looks current.
