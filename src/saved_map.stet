@@ -278,7 +278,8 @@ fn links_at(edit tx: Tx, devices: [Text]) -> Map<Cable, Dated<topology.Link>> {
 
 fn remove_links(edit tx: Tx, cables: [Cable]) {
   tx.execute("""
-    delete from {ListedLink.rows()} where (a_device, a_port, b_device, b_port) in (select * from unnest(
+    delete from {ListedLink.rows()}
+    where (a_device, a_port, b_device, b_port) in (select * from unnest(
       {cables.map(it => copy it.a.device)}::text[], {cables.map(it => copy it.a.port)}::text[],
       {cables.map(it => copy it.b.device)}::text[], {cables.map(it => copy it.b.port)}::text[]))
     """)
