@@ -2,9 +2,9 @@
 // any that are added later.
 import server/scenarios { Peers, TestClient, anonymous, as_user, checkpoint, served_routes }
 import server/two_worlds
-import ./helpers {
-  FakeSimulator, ann, listed_links, register, token, wait_for_first_polls, with_server,
-}
+import ./testing/fake_simulator { FakeSimulator }
+import ./testing/lists { listed_links }
+import ./testing/service { ann, register, token, wait_for_first_polls, with_server }
 
 with scenarios, Peers = FakeSimulator {}
 

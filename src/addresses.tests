@@ -3,9 +3,8 @@ import server/scenarios {
   FakeResponse, Peers, anonymous, becomes_true, checkpoint, kill, move_clock, run_command, set_peer,
   start, start_command, wait,
 }
-import ./helpers {
-  FakeSimulator, ann, register, wait_for_first_polls, wait_for_next_polls, with_server,
-}
+import ./testing/fake_simulator { FakeSimulator }
+import ./testing/service { ann, register, wait_for_first_polls, wait_for_next_polls, with_server }
 
 with scenarios, Peers = FakeSimulator {}
 

@@ -4,7 +4,8 @@ import tasks
 import server/db
 import server/scenarios { Peers, becomes_true, checkpoint, wait }
 import server/test_db
-import ./helpers { FakeSimulator, ann, bob, register, with_server }
+import ./testing/fake_simulator { FakeSimulator }
+import ./testing/service { ann, bob, register, with_server }
 
 with scenarios, Peers = FakeSimulator {}
 

@@ -3,10 +3,9 @@ import sql
 import server/db
 import server/scenarios { Peers }
 import server/test_db
-import ./helpers {
-  FakeSimulator, listed_links, listed_nodes, register, wait_for_first_polls, wait_for_next_polls,
-  with_server,
-}
+import ./testing/fake_simulator { FakeSimulator }
+import ./testing/lists { listed_links, listed_nodes }
+import ./testing/service { register, wait_for_first_polls, wait_for_next_polls, with_server }
 
 with scenarios, Peers = FakeSimulator {}
 

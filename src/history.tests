@@ -1,8 +1,10 @@
 import time
 import server/scenarios { Peers, Reply, anonymous, kill, move_clock, start, wait }
-import ./helpers {
-  FakeSimulator, ann, bob, listed_changes, listed_links, listed_nodes, register, upgrade,
-  wait_for_first_polls, wait_for_next_polls, with_old_database, with_server,
+import ./testing/fake_simulator { FakeSimulator }
+import ./testing/lists { listed_changes, listed_links, listed_nodes }
+import ./testing/old_versions { upgrade, with_old_database }
+import ./testing/service {
+  ann, bob, register, wait_for_first_polls, wait_for_next_polls, with_server,
 }
 
 with scenarios, Peers = FakeSimulator {}

@@ -4,11 +4,11 @@ import tasks
 import server/scenarios {
   Peers, TestClient, becomes_true, checkpoint, kill, main_host, start, start_command, wait,
 }
-import ./helpers {
-  FakeSimulator, ann, listed_links, listed_nodes, register, save_old_answer, save_old_failure,
-  upgrade, wait_for_first_polls, wait_for_next_polls, with_old_database, with_server,
-}
-import ./replay { Replay, expect_history_gives_map }
+import ./testing/fake_simulator { FakeSimulator }
+import ./testing/lists { listed_links, listed_nodes }
+import ./testing/old_versions { save_old_answer, save_old_failure, upgrade, with_old_database }
+import ./testing/replay { Replay, expect_history_gives_map }
+import ./testing/service { ann, register, wait_for_first_polls, wait_for_next_polls, with_server }
 
 with scenarios, Peers = FakeSimulator {}
 

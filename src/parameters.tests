@@ -2,7 +2,8 @@
 import json
 import random { Rng }
 import server/scenarios { Peers, anonymous, served_routes }
-import ./helpers { FakeSimulator, ann, register, wait_for_first_polls, with_server }
+import ./testing/fake_simulator { FakeSimulator }
+import ./testing/service { ann, register, wait_for_first_polls, with_server }
 
 with scenarios, Peers = FakeSimulator {}
 

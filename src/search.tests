@@ -1,8 +1,7 @@
 import server/scenarios { Peers, anonymous }
-import ./helpers {
-  FakeSimulator, ann, listed_links, listed_nodes, register, wait_for_first_polls,
-  wait_for_next_polls, with_server,
-}
+import ./testing/fake_simulator { FakeSimulator }
+import ./testing/lists { listed_links, listed_nodes }
+import ./testing/service { ann, register, wait_for_first_polls, wait_for_next_polls, with_server }
 
 with scenarios, Peers = FakeSimulator {}
 

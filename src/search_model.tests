@@ -4,10 +4,9 @@ import json
 import random { Rng }
 import time
 import server/scenarios { Peers, move_clock, wait }
-import ./helpers {
-  FakeSimulator, ann, register, save_change_at, save_old_answer, upgrade, wait_for_first_polls,
-  with_old_database, with_server,
-}
+import ./testing/fake_simulator { FakeSimulator }
+import ./testing/old_versions { save_old_answer, upgrade, with_old_database }
+import ./testing/service { ann, register, save_change_at, wait_for_first_polls, with_server }
 
 with scenarios, Peers = FakeSimulator {}
 

@@ -2,12 +2,12 @@
 import sql
 import server/scenarios { Peers, becomes_true, checkpoint, main_host, move_clock, start }
 import server/test_db
-import ./helpers {
-  FakeSimulator, ann, listed_changes, listed_links, save_old_answer, save_old_failure, upgrade,
-  wait_for_next_polls, with_old_database,
-}
 import ./port_name
-import ./replay { Replay, expect_history_gives_map }
+import ./testing/fake_simulator { FakeSimulator }
+import ./testing/lists { listed_changes, listed_links }
+import ./testing/old_versions { save_old_answer, save_old_failure, upgrade, with_old_database }
+import ./testing/replay { Replay, expect_history_gives_map }
+import ./testing/service { ann, wait_for_next_polls }
 
 with scenarios, Peers = FakeSimulator {}
 

@@ -1,10 +1,9 @@
 // A search by a day or a range of addresses finds all that lies in it, and nothing else.
 import json
 import server/scenarios { Peers }
-import ../helpers {
-  FakeSimulator, ann, listed_changes, listed_links, listed_nodes, register, save_change_at,
-  wait_for_next_polls, with_server,
-}
+import ../testing/fake_simulator { FakeSimulator }
+import ../testing/lists { listed_changes, listed_links, listed_nodes }
+import ../testing/service { ann, register, save_change_at, wait_for_next_polls, with_server }
 
 with scenarios, Peers = FakeSimulator {}
 

@@ -3,7 +3,7 @@
 import json
 import time
 import server/scenarios { TestClient }
-import ./helpers { ann }
+import ./service { ann }
 
 // An item's subject and its names, which sort as the changes of one poll have to.
 type Key = (Bool, List<Text>)

@@ -1,0 +1,51 @@
+// Runs the real service beside an empty database, on a simulated network and clock, and calls it as
+// its engineers.
+import json
+import server/db { Schema }
+import server/scenarios { Reply, TestClient, as_user, peer_address, wait }
+import server/test_db
+import ../database
+import ../main
+
+pub const token: Str = "anns-token-for-the-tests"
+const bobs_token: Str = "bobs-token-for-the-tests"
+
+// Each address is polled every ten seconds.
+pub fn settings() -> List<Text> {
+  [
+    "ENGINEER_TOKENS=ann:{token},bob:{bobs_token}",
+    "SIMULATOR_URL={peer_address("simulator")}",
+    "POLL_INTERVAL=10s",
+  ]
+}
+
+pub fn with_server(scene: fn()) {
+  test_db.run(main.main, database.Migrations.steps, settings: settings().map(it => it[..]), scene)
+}
+
+// No poll can be timed to the microsecond. This change adds a node that's named after its time.
+pub fn save_change_at(at: Str) {
+  with db.Pool = db.new_pool(), db.Db = test_db.of_scene() {
+    _ = db.execute(db.unchecked("""
+      insert into change (at, cause, subject, kind, a_device, b_device, status, addresses)
+      values ({at}::text::timestamptz, 'start', 'node', 'added', {at}, {at}, 'unpolled', '\{\}')
+      """))
+  }
+}
+
+// Waits for new addresses to be polled, but not for the others to be polled again.
+pub fn wait_for_first_polls() { wait(1s) }
+
+pub fn wait_for_next_polls() { wait(11s) }
+
+pub fn ann() -> TestClient {
+  as_user("ann").with_header("authorization", "Bearer {token}")
+}
+
+pub fn bob() -> TestClient {
+  as_user("bob").with_header("authorization", "Bearer {bobs_token}")
+}
+
+pub fn register(ip: Str, by: TestClient = ann()) -> Reply {
+  by.post("/addresses", json.object().put("ip", ip).finish())
+}
