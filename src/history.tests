@@ -1,7 +1,9 @@
 import time
 import server/scenarios { Peers, Reply, anonymous, kill, move_clock, start, wait }
 import ./testing/fake_simulator { FakeSimulator }
-import ./testing/lists { listed_changes, listed_links, listed_nodes }
+import ./testing/lists {
+  change_numbers, get_list, listed_changes, listed_links, listed_nodes, time_of,
+}
 import ./testing/old_versions { upgrade, with_old_database }
 import ./testing/service {
   ann, bob, register, wait_for_first_polls, wait_for_next_polls, with_server,
@@ -21,11 +23,6 @@ fn added_by(step: fn()) -> List<Text> {
   step()
   wait_for_next_polls()
   copy listed_changes()[count..]
-}
-
-// The time of the nth change, counting from 1.
-fn time_of(n: Int) -> Moment {
-  time.parse(ann().get("/changes").text_at("items.{n - 1}.at")) else panic("it's RFC 3339")
 }
 
 // ## A cable's life
@@ -109,10 +106,10 @@ test "each step of a cable's life is listed, also after a restart and in pages" 
     start([])
     expect ann().get("/changes").body == whole.body and whole.int_at("items.size") == 15
 
-    var page = ann().get("/changes?limit=4")
+    var page = get_list("/changes", limit: 4)
     for n in 0..15 {
       if n > 0 and n % 4 == 0 {
-        page = ann().get("/changes?limit=4&after={page.text_at("next")}")
+        page = get_list("/changes", limit: 4, after: page.text_at("next"))
       }
 
       expect page.json_at("items.{n % 4}") == whole.json_at("items.{n}")
@@ -123,36 +120,35 @@ test "each step of a cable's life is listed, also after a restart and in pages" 
   })
 }
 
-// Returns their numbers, which have no gaps here.
-fn found_by(filter: Str) -> List<Int> {
-  found = ann().get("/changes?filter={filter.percent_encode()}")
-  List.filled_by(found.int_at("items.size"), n => found.int_at("items.{n}.number"))
-}
-
+// The numbers have no gaps here.
 test "changes are found by their device, their port, what they did and why" {
   with_cables_life(() => {
-    expect found_by(`status = "silent"`) == [7]
-    expect found_by(`ip = "::ffff:10.0.1.1"`) == [6, 11]
-    expect found_by(`device = "core" and port = "1"`) == [3, 5, 8, 10, 12, 14]
-    expect found_by(`device = "core" and port = "7"`) == []
-    expect found_by(`old_state = "confirmed" and state != "confirmed"`) == [12]
-    expect found_by(`cause = "unregistered" and engineer = "ann"`) == [11]
-    expect found_by(`subject = "link" and kind != "changed"`) == [3, 13, 14]
-    expect found_by(`old_status = "silent" or old_stale and not stale`) == [9, 10]
-    expect found_by(`number > 13`) == [14, 15]
-    expect found_by("at = {time_of(7)}") == [7, 8]
-    expect found_by("at > {time_of(11)}") == [12, 13, 14, 15]
+    expect change_numbers(`status = "silent"`) == [7]
+    expect change_numbers(`ip = "::ffff:10.0.1.1"`) == [6, 11]
+    expect change_numbers(`device = "core" and port = "1"`) == [3, 5, 8, 10, 12, 14]
+    expect change_numbers(`device = "core" and port = "7"`) == []
+    expect change_numbers(`old_state = "confirmed" and state != "confirmed"`) == [12]
+    expect change_numbers(`cause = "unregistered" and engineer = "ann"`) == [11]
+    expect change_numbers(`subject = "link" and kind != "changed"`) == [3, 13, 14]
+    expect change_numbers(`old_status = "silent" or old_stale and not stale`) == [9, 10]
+    expect change_numbers(`number > 13`) == [14, 15]
+    expect change_numbers("at = {time_of(7)}") == [7, 8]
+    expect change_numbers("at > {time_of(11)}") == [12, 13, 14, 15]
   })
 }
 
 test "a node's change has a device, and what a change lacks is null" {
   with_cables_life(() => {
-    (of_nodes, of_links) = (found_by(`subject = "node"`), found_by(`subject = "link"`))
-    expect found_by(`subject = "node" and device != "core"`) == [2, 4, 7, 9]
-    expect found_by(`peer = "core"`) == of_links and found_by(`status = null`) == of_links
-    for field in ["port", "peer", "peer_port"] { expect found_by("{field} = null") == of_nodes }
-    expect found_by(`device = null`) == [] and found_by(`engineer != null`) == [11]
-    expect found_by(`subject = "link" and state = null and stale = null`) == [14]
+    (of_nodes, of_links) = (change_numbers(`subject = "node"`), change_numbers(`subject = "link"`))
+    expect change_numbers(`subject = "node" and device != "core"`) == [2, 4, 7, 9]
+    expect change_numbers(`peer = "core"`) == of_links
+      and change_numbers(`status = null`) == of_links
+    for field in ["port", "peer", "peer_port"] {
+      expect change_numbers("{field} = null") == of_nodes
+    }
+
+    expect change_numbers(`device = null`) == [] and change_numbers(`engineer != null`) == [11]
+    expect change_numbers(`subject = "link" and state = null and stale = null`) == [14]
   })
 }
 
@@ -169,8 +165,7 @@ test "a choice or a field that no change can have is refused" {
       `reported`,
       `node.status = "silent"`,
     ] {
-      expect (filter, ann().get("/changes?filter={filter.percent_encode()}").status())
-        == (filter, 400)
+      expect (filter, get_list("/changes", filter).status()) == (filter, 400)
     }
   })
 }
@@ -236,13 +231,12 @@ test "of an address, a past map only knows the ip" {
       `address.last_answered_at != null`,
     ] {
       for path in ["/links", "/nodes"] {
-        search = "{path}?filter={filter.percent_encode()}"
-        expect ann().get(search).status() == 200
-        expect ann().get("{search}&as_of={as_of}").status() == 400
+        expect get_list(path, filter).status() == 200
+        expect get_list(path, filter, as_of).status() == 400
       }
     }
 
-    expect ann().get("/addresses?as_of={as_of}").status() == 400
+    expect get_list("/addresses", as_of: as_of).status() == 400
   })
 }
 
@@ -251,14 +245,14 @@ test "a time that can't be read is refused, and so is one before the history beg
     for path in ["/links", "/nodes"] {
       for as_of in [
         "2020-01-01T00:00:00Z",
-        "0000-01-01T00:00:00%2B01:00",
+        "0000-01-01T00:00:00+01:00",
         "yesterday",
         "",
         "2100-01-01",
         "2100-01-01T00:00:00",
         "9999-02-30T00:00:00Z",
       ] {
-        expect (as_of, ann().get("{path}?as_of={as_of}").status()) == (as_of, 400)
+        expect (as_of, get_list(path, as_of: as_of).status()) == (as_of, 400)
       }
     }
   })
@@ -321,7 +315,7 @@ test "a whole port name is found in either spelling, and a part only as it's sho
     expect listed_links(`device = "core" and port != "TenGigabitEthernet1/0/8"`) == [old]
     expect listed_links(`port starts_with "TenGig"`).is_empty()
     expect listed_links(`port starts_with "TenGigabitEthernet1/0"`).is_empty()
-    expect found_by(`port = "TenGigabitEthernet1/0/8"`) == [16, 17]
+    expect change_numbers(`port = "TenGigabitEthernet1/0/8"`) == [16, 17]
   })
 }
 
@@ -430,7 +424,7 @@ test "the first map is the one at the start, and an earlier time is told when th
       if step == 1 { ann_unregisters() }
     }
 
-    refused = ann().get("/nodes?as_of={began - 1us}")
+    refused = get_list("/nodes", as_of: "{began - 1us}")
     expect refused.status() == 400 and refused.text_at("error") == "the history began at {began}"
   })
 }
@@ -500,7 +494,7 @@ test "a link that only a dead address reports is stale, and goes when that's unr
 test "an address that's registered again starts afresh, and keeps its changes" {
   with_dead_address(() => {
     expect ann().delete("/addresses/10.0.1.1").status() == 204
-    earlier = found_by(`ip = "10.0.1.1"`)
+    earlier = change_numbers(`ip = "10.0.1.1"`)
     added = register("10.0.1.1")
     expect added.status() == 201 and added.text_at("status") == "pending"
 
@@ -511,7 +505,7 @@ test "an address that's registered again starts afresh, and keeps its changes" {
       expect added.json_at(field) == "null" and polled.json_at(field) == "null"
     }
 
-    expect earlier.size == 4 and found_by(`ip = "10.0.1.1"`) == earlier
+    expect earlier.size == 4 and change_numbers(`ip = "10.0.1.1"`) == earlier
   })
 }
 
@@ -533,6 +527,6 @@ test "a change is later than the last, even if the clock has been set back" {
     expect Clock.now() - 1s <= time_of(1) <= Clock.now()
     move_clock(0s - 1h)
     expect ann().delete("/addresses/10.0.0.1").status() == 204
-    expect time_of(2) == time_of(1) + 1us and found_by("at > {time_of(1)}") == [2]
+    expect time_of(2) == time_of(1) + 1us and change_numbers("at > {time_of(1)}") == [2]
   })
 }

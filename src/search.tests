@@ -1,6 +1,6 @@
 import server/scenarios { Peers, anonymous }
 import ./testing/fake_simulator { FakeSimulator }
-import ./testing/lists { listed_links, listed_nodes }
+import ./testing/lists { get_list, listed_links, listed_nodes }
 import ./testing/service { ann, register, wait_for_first_polls, wait_for_next_polls, with_server }
 
 with scenarios, Peers = FakeSimulator {}
@@ -103,7 +103,7 @@ test "engineers see which devices and addresses have stopped answering" {
     expect listed_nodes(`status = "silent"`) == ["z silent at [10.0.0.3]"]
     expect listed_nodes(`address.ip = "2001:DB8:0::1"`) == ["x answering at [10.0.0.1 2001:db8::1]"]
 
-    failing = ann().get("/addresses?filter={`status = "failing"`.percent_encode()}")
+    failing = get_list("/addresses", `status = "failing"`)
     expect failing.int_at("items.size") == 2
     expect failing.text_at("items.0.ip") == "10.0.0.3" and failing.text_at("items.0.device") == "z"
     expect failing.text_at("items.1.ip") == "10.0.0.9"
@@ -115,16 +115,15 @@ test "addresses are found by when they last answered" {
   with_network(() => {
     then = ann().get("/addresses/10.0.0.3").text_at("last_answered_at")
     filter = "last_answered_at <= {then} and last_polled_at > {then}"
-    silent = ann().get("/addresses?filter={filter.percent_encode()}")
+    silent = get_list("/addresses", filter)
     expect silent.int_at("items.size") == 1 and silent.text_at("items.0.ip") == "10.0.0.3"
   })
 }
 
 test "a search's results come in pages" {
   with_network(() => {
-    path = "/links?limit=2&filter={`device = "x"`.percent_encode()}"
-    first = ann().get(path)
-    second = ann().get("{path}&after={first.text_at("next")}")
+    first = get_list("/links", `device = "x"`, limit: 2)
+    second = get_list("/links", `device = "x"`, limit: 2, after: first.text_at("next"))
     expect first.int_at("items.size") == 2 and second.int_at("items.size") == 1
     expect second.text_at("items.0.b_device") == "z" and not second.contains("next")
   })
@@ -140,9 +139,9 @@ test "any list's next page has the rest, even if the last page's items have gone
     }
 
     wait_for_first_polls()
-    after = ann().get("{path}?limit=1").text_at("next")
+    after = get_list(path, limit: 1).text_at("next")
     expect ann().delete("/addresses/10.0.0.1").status() == 204
-    rest = ann().get("{path}?after={after}")
+    rest = get_list(path, after: after)
     expect rest.status() == 200 and rest.int_at("items.size") == 2
     expect rest.body == ann().get(path).body
   })
@@ -168,7 +167,7 @@ test "a search that can't be read gets 400" {
       "port = '\u{0}'",
       deep,
     ] {
-      expect ann().get("/links?filter={filter.percent_encode()}").status() == 400
+      expect get_list("/links", filter).status() == 400
     }
   })
 }
@@ -179,7 +178,7 @@ test "a search's limits count what was typed, and not the spellings that it's tr
     for term in ["port<'Gi1'", "port like 'Ethernet1'", "peer_port='Gi1'"] {
       for (count, status) in [(250, 200), (251, 400)] {
         filter = List.filled(count, "{term}").join(" or ")
-        expect ann().get("{path}?filter={filter.percent_encode()}").status() == status
+        expect get_list(path, filter).status() == status
       }
     }
 
@@ -187,7 +186,7 @@ test "a search's limits count what was typed, and not the spellings that it's tr
     for depth in 1..=60 {
       statuses = ["1", "Gi1"].map(name => {
         filter = "not (stale or ".repeat(depth) + "port < '{name}'" + ")".repeat(depth)
-        ann().get("{path}?filter={filter.percent_encode()}").status()
+        get_list(path, filter).status()
       })
 
       expect statuses[0] == statuses[1]
@@ -195,67 +194,67 @@ test "a search's limits count what was typed, and not the spellings that it's tr
   })
 }
 
+const now_and_later: [Str?] = [none, "2100-01-01T00:00:00Z"]
+
+// Joins `term` by `or`, with N from 0 up.
+fn expect_most_terms(path: Str, term: Str, most: Int, as_of: Str? = none) {
+  for (count, status) in [(most, 200), (most + 1, 400)] {
+    filter = List.filled_by(count, n => term.replace("N", "{n}")).join(" or ")
+    expect (path, count, get_list(path, filter, as_of).status()) == (path, count, status)
+  }
+}
+
 test "a search may have as many addresses and comparisons as its list allows, and no more" {
   with_server(() => {
-    for (list, term, most) in [
-      ("/links?", "address.ip = '10.9.0.N'", 25),
-      ("/links?as_of=2100-01-01T00:00:00Z&", "address.ip = '10.9.0.N'", 25),
-      ("/nodes?", "address.ip = '10.9.0.N'", 50),
-      ("/nodes?as_of=2100-01-01T00:00:00Z&", "address.ip = '10.9.0.N'", 50),
-      ("/nodes?", "device = 'N'", 500),
-      ("/addresses?", "device = 'N'", 500),
-    ] {
-      for (count, status) in [(most, 200), (most + 1, 400)] {
-        filter = List.filled_by(count, n => term.replace("N", "{n}")).join(" or ")
-        expect (list, ann().get("{list}filter={filter.percent_encode()}").status())
-          == (list, status)
-      }
+    for as_of in now_and_later {
+      expect_most_terms("/links", "address.ip = '10.9.0.N'", 25, as_of)
+      expect_most_terms("/nodes", "address.ip = '10.9.0.N'", 50, as_of)
     }
 
-    names = "device in ({List.filled_by(600, n => "'{n}'").join(", ")})"
-    expect ann().get("/nodes?filter={names.percent_encode()}").status() == 200
+    for path in ["/nodes", "/addresses"] { expect_most_terms(path, "device = 'N'", 500) }
+    names = List.filled_by(600, n => "'{n}'").join(", ")
+    expect get_list("/nodes", "device in ({names})").status() == 200
   })
 }
 
 test "a search can't name the column that puts addresses in order" {
   with_server(() => {
-    for (list, filter) in [
-      ("/links?", `address.ip_order = ""`),
-      ("/links?as_of=2100-01-01T00:00:00Z&", `address.ip_order = ""`),
-      ("/nodes?", `address.ip_order = ""`),
-      ("/nodes?as_of=2100-01-01T00:00:00Z&", `address.ip_order = ""`),
-      ("/changes?", `ip_order = ""`),
-    ] {
-      expect (list, ann().get("{list}filter={filter.percent_encode()}").status()) == (list, 400)
+    for as_of in now_and_later {
+      for path in ["/links", "/nodes"] {
+        expect get_list(path, `address.ip_order = ""`, as_of).status() == 400
+      }
     }
+
+    expect get_list("/changes", `ip_order = ""`).status() == 400
   })
 }
 
 test "a search with two mistakes is told of the one that's checked first" {
   with_server(() => {
-    past = "/links?as_of=2020-01-01T00:00:00Z&"
-    for (list, filter, told) in [
-      (past, `address.failure = null or state = "x"`, "state is confirmed or one_sided"),
-      (past, `colour = 1 or address.failure = null`, "with as_of, an address only has its ip"),
-      (past, `address.ip < "10.0" or colour = 1`, "there's no field named colour"),
-      (past, `address.ip < "10.0"`, "only compare an ip with a whole address"),
-      ("/changes?", `ip_order = "" or colour = 1`, "there's no field named ip_order"),
+    for (filter, told) in [
+      (`address.failure = null or state = "x"`, "state is confirmed or one_sided"),
+      (`colour = 1 or address.failure = null`, "with as_of, an address only has its ip"),
+      (`address.ip < "10.0" or colour = 1`, "there's no field named colour"),
+      (`address.ip < "10.0"`, "only compare an ip with a whole address"),
 
       // These relations don't exist.
-      (past, `nodes.status = "answering"`, "there's no relation named nodes"),
-      (past, `nodes.status = "silent"`, "an address's status is"),
-      (past, `peer_node.status = "failing"`, "a node's status is"),
-      (past, `peer_address.failure = null`, "with as_of, an address only has its ip"),
+      (`nodes.status = "answering"`, "there's no relation named nodes"),
+      (`nodes.status = "silent"`, "an address's status is"),
+      (`peer_node.status = "failing"`, "a node's status is"),
+      (`peer_address.failure = null`, "with as_of, an address only has its ip"),
     ] {
-      refused = ann().get("{list}filter={filter.percent_encode()}")
+      refused = get_list("/links", filter, as_of: "2020-01-01T00:00:00Z")
       expect (filter, refused.status(), refused.contains(told)) == (filter, 400, true)
     }
+
+    hidden = get_list("/changes", `ip_order = "" or colour = 1`)
+    expect hidden.status() == 400 and hidden.contains("there's no field named ip_order")
   })
 }
 
 test "a state that doesn't exist is refused, and doesn't just find nothing" {
   with_server(() => {
-    refused = ann().get("/links?filter={`state = "one-sided"`.percent_encode()}")
+    refused = get_list("/links", `state = "one-sided"`)
     expect refused.status() == 400 and refused.contains("confirmed or one_sided")
 
     for (path, filter) in [
@@ -271,7 +270,7 @@ test "a state that doesn't exist is refused, and doesn't just find nothing" {
       ("/nodes", `address.status = "silent"`),
       ("/addresses", `failure = "timeout"`),
     ] {
-      expect ann().get("{path}?filter={filter.percent_encode()}").status() == 400
+      expect get_list(path, filter).status() == 400
     }
 
     expect listed_nodes(`status = "answering" and address.status = "failing"`).is_empty()

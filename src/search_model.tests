@@ -5,6 +5,7 @@ import random { Rng }
 import time
 import server/scenarios { Peers, move_clock, wait }
 import ./testing/fake_simulator { FakeSimulator }
+import ./testing/lists { get_list, read_all }
 import ./testing/old_versions { save_old_answer, upgrade, with_old_database }
 import ./testing/service { ann, register, save_change_at, wait_for_first_polls, with_server }
 
@@ -362,38 +363,23 @@ fn random_search(edit rng: Rng, listing: Listing, depth: Int) -> Search {
   }
 }
 
-// Follows `next` to the end. Each page but the last has to be full.
-fn read_pages(listing: Listing, filter: Str, limit: Int) -> List<Text> {
-  var items = List<Text>(), after = ""
-  loop {
-    reply = ann().get("/{listing}?limit={limit}&after={after}&filter={filter.percent_encode()}")
-    expect (filter, reply.status()) == (filter, 200)
-    size = reply.int_at("items.size")
-    for at in 0..size { items.push(reply.json_at("items.{at}")) }
-    expect size <= limit
-    after = json.parse(reply.body).at("next").opt_text() else return items
-    expect size == limit
-  }
-}
-
 // Returns how many items it found.
 fn Lists.expect_search(self, listing: Listing, search: Search, limit: Int) -> Int {
   filter = search.text()
   if search.is_refused() {
-    expect (filter, ann().get("/{listing}?filter={filter.percent_encode()}").status())
-      == (filter, 400)
+    expect (filter, get_list("/{listing}", filter).status()) == (filter, 400)
     return 0
   }
 
   expected = @found_by(listing, search)
-  expect (filter, read_pages(listing, filter, limit)) == (filter, expected)
+  expect (filter, read_all("/{listing}", filter, limit: limit)) == (filter, expected)
   expected.size
 }
 
 fn with_network(scene: fn(Lists)) {
   with_old_database(:with_long_names, [], () => {
     set_up_network()
-    scene(Lists { items: Map.of(Listing.all, it => (it, read_pages(it, "", 1000))) })
+    scene(Lists { items: Map.of(Listing.all, it => (it, read_all("/{it}", limit: 1000))) })
   })
 }
 
@@ -404,7 +390,7 @@ test "a search finds just what a plain reading of it does, in pages of any size"
     expect [Listing.links, :nodes, :addresses].map(it => lists.items[it].size) == [9, 7, 22]
     expect lists.items[:changes].size > 30  // How many depends on the order of the first polls.
     for limit in 1..=10 {
-      expect read_pages(listing, "", limit) == lists.items[listing]
+      expect read_all("/{listing}", limit: limit) == lists.items[listing]
     }
 
     var rng = random.new(1), telling = 0
@@ -471,7 +457,7 @@ test "any part of a name, as a list shows it, finds just the names that have it"
     }
 
     wait_for_first_polls()
-    items = read_pages(listing, "", 1000)
+    items = read_all("/{listing}", limit: 1000)
     names = items.map(item => copy fields_of(item)[field])
     expect names.size == look_alikes.size
     for name in names {
@@ -480,7 +466,8 @@ test "any part of a name, as a list shows it, finds just the names that have it"
           part = name[start..end]
           operator: Operator = if start == 0 { :starts_with } else { :contains }
           filter = "{field} {operator.written} {json.quote(part)}"
-          found = read_pages(listing, filter, 1000).map(item => copy fields_of(item)[field])
+          found =
+            read_all("/{listing}", filter, limit: 1000).map(item => copy fields_of(item)[field])
 
           expected = names.filter(it => operator.holds(it, part) or whole_addresses.has((part, it)))
           expect (filter, found) == (filter, expected)

@@ -4,7 +4,7 @@ import server/scenarios { Peers, becomes_true, checkpoint, main_host, move_clock
 import server/test_db
 import ./port_name
 import ./testing/fake_simulator { FakeSimulator }
-import ./testing/lists { listed_changes, listed_links }
+import ./testing/lists { listed_changes, listed_links, time_of }
 import ./testing/old_versions { save_old_answer, save_old_failure, upgrade, with_old_database }
 import ./testing/replay { Replay, expect_history_gives_map }
 import ./testing/service { ann, wait_for_next_polls }
@@ -39,8 +39,6 @@ const old_links: List<Text> = [
 
 const uplink: Str = "core:Te1/0/8 edge:Te1/1/1 confirmed by both, stale"
 
-fn time_of(number: Int) -> Text { ann().get("/changes").text_at("items.{number - 1}.at") }
-
 test "the saved pairs are one link from the start, even on a silent switch" {
   with_old_map(() => {
     since = checkpoint()
@@ -66,7 +64,7 @@ test "that's recorded once, and the earlier changes and maps stay as they were" 
       "start: removed {old_links[4]} -> null",
     ]
 
-    expect listed_links(as_of: time_of(earlier.size)) == old_links
+    expect listed_links(as_of: "{time_of(earlier.size)}") == old_links
     var replay = Replay {}
     replay.expect_whole()
     replay.expect_past_maps()
@@ -76,7 +74,8 @@ test "that's recorded once, and the earlier changes and maps stay as they were" 
 test "a port's changes and past links from before are found in either spelling" {
   with_old_map(() => {
     upgrade()
-    then = time_of(listed_changes(`cause != "start"`).size)
+    old_count = listed_changes(`cause != "start"`).size
+    then = "{time_of(old_count)}"
     for name in ["Te1/0/8", "TenGigabitEthernet1/0/8"] {
       for search in [
         "port = '{name}'",

@@ -1,9 +1,10 @@
 // A search by a day or a range of addresses finds all that lies in it, and nothing else.
-import json
 import server/scenarios { Peers }
 import ../testing/fake_simulator { FakeSimulator }
-import ../testing/lists { listed_changes, listed_links, listed_nodes }
-import ../testing/service { ann, register, save_change_at, wait_for_next_polls, with_server }
+import ../testing/lists {
+  get_list, listed_changes, listed_ips, listed_links, listed_nodes, time_of,
+}
+import ../testing/service { register, save_change_at, wait_for_next_polls, with_server }
 
 with scenarios, Peers = FakeSimulator {}
 
@@ -30,13 +31,6 @@ fn with_network(scene: fn()) {
   })
 }
 
-fn listed_ips(filter: Str) -> List<Text> {
-  page = json.parse(ann().get("/addresses?filter={filter.percent_encode()}").body)
-  var ips = List<Text>()
-  for item in page.at("items").items() { ips.push(item.at("ip").text()) }
-  ips
-}
-
 // ## Days
 
 test "a date is the whole of that day" {
@@ -58,7 +52,7 @@ test "a date is the whole of that day" {
     }
 
     expect listed_ips("last_answered_at = 2027-03-01").size == 7
-    expect ann().get("/links?as_of=2027-03-01").status() == 400
+    expect get_list("/links", as_of: "2027-03-01").status() == 400
   })
 }
 
@@ -87,7 +81,7 @@ test "addresses are compared as numbers, in any spelling, with IPv4 first" {
     expect listed_ips(`ip > "2001:DB8:0::9"`) == ["2001:db8::10"]
     expect listed_ips(`ip > "255.255.255.255"`) == ["2001:db8::10", "2001:db8::9"]
 
-    expect ann().get("/addresses?filter={`ip < "10.0"`.percent_encode()}").status() == 400
+    expect get_list("/addresses", `ip < "10.0"`).status() == 400
     expect listed_ips(`ip starts_with "10.0.0."`).size == 4
     expect listed_ips(`ip = "nonsense"`).is_empty()
   })
@@ -95,7 +89,7 @@ test "addresses are compared as numbers, in any spelling, with IPv4 first" {
 
 test "a range of addresses finds their nodes, their links and their changes" {
   with_network(() => {
-    last_at = ann().get("/changes").text_at("items.18.at")
+    last_at = "{time_of(19)}"
     as_of: Str? = each(none, some(last_at[..]))
     nodes: List<Text> = [
       "s1 answering at [10.0.0.1]",
@@ -122,15 +116,15 @@ test "a range of addresses finds their nodes, their links and their changes" {
 test "an ip is only less or greater than a whole address, or another ip" {
   with_network(() => {
     for (path, filter) in [
-      ("/addresses?", "ip < device"),
-      ("/addresses?", `ip_order = ""`),
-      ("/changes?", `"10.0.0.0/24" >= ip`),
-      ("/links?", "address.any(ip > ^port)"),
-      ("/nodes?as_of=2100-01-01T00:00:00Z&", `address.ip <= "10.0"`),
+      ("/addresses", "ip < device"),
+      ("/addresses", `ip_order = ""`),
+      ("/changes", `"10.0.0.0/24" >= ip`),
+      ("/links", "address.any(ip > ^port)"),
     ] {
-      expect (filter, ann().get("{path}filter={filter.percent_encode()}").status()) == (filter, 400)
+      expect (filter, get_list(path, filter).status()) == (filter, 400)
     }
 
+    expect get_list("/nodes", `address.ip <= "10.0"`, "2100-01-01T00:00:00Z").status() == 400
     expect listed_ips("ip <= ip").size == 7
     expect listed_nodes("address.ip < address.ip") == ["r answering at [10.0.0.100 9.0.0.1]"]
   })

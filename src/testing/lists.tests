@@ -1,17 +1,71 @@
-// Reads the service's lists, and describes each item in a line.
+// Reads the service's lists.
 import json
+import time
+import server/scenarios { Reply, TestClient }
 import ./service { ann }
 
+// Asks for one page.
+pub fn get_list(
+  path: Str,
+  filter: Str = "",
+  as_of: Str? = none,
+  limit: Int? = none,
+  after: Str = "",
+  by: TestClient = ann(),
+) -> Reply {
+  var query = "filter={filter.percent_encode()}&after={after}"
+  if as_of is some(then) { query += "&as_of={then.percent_encode()}" }
+  if limit is some(size) { query += "&limit={size}" }
+  by.get("{path}?{query}")
+}
+
+// Follows `next` to the end, and returns each item's JSON. Each page but the last has to be full.
+pub fn read_all(
+  path: Str,
+  filter: Str = "",
+  as_of: Str? = none,
+  limit: Int? = none,
+  by: TestClient = ann(),
+) -> List<Text> {
+  full_size = limit else 1000
+  var items = List<Text>(), after = ""
+  loop {
+    reply = get_list(path, filter, as_of, limit, after, by)
+    expect (filter, reply.status()) == (filter, 200)
+    page = json.parse(reply.body)
+    size = reply.int_at("items.size")
+    for item in page.at("items").items() { items.push(item.json()) }
+    expect size <= full_size
+    after = page.at("next").opt_text() else return items
+    expect size == full_size
+  }
+}
+
+// The time of the nth change, counting from 1.
+pub fn time_of(n: Int) -> Moment {
+  time.parse(get_list("/changes").text_at("items.{n - 1}.at")) else panic("it's RFC 3339")
+}
+
+// ## Items in brief
+
 pub fn listed_links(filter: Str = "", as_of: Str? = none) -> List<Text> {
-  listed("/links", filter, as_of, describe_link)
+  read_all("/links", filter, as_of).map(link => describe_link(json.parse(link).root()))
 }
 
 pub fn listed_nodes(filter: Str = "", as_of: Str? = none) -> List<Text> {
-  listed("/nodes", filter, as_of, describe_node)
+  read_all("/nodes", filter, as_of).map(node => describe_node(json.parse(node).root()))
 }
 
 pub fn listed_changes(filter: Str = "") -> List<Text> {
-  listed("/changes", filter, none, describe_change)
+  read_all("/changes", filter).map(change => describe_change(json.parse(change).root()))
+}
+
+pub fn listed_ips(filter: Str) -> List<Text> {
+  read_all("/addresses", filter).map(address => json.parse(address).at("ip").text())
+}
+
+pub fn change_numbers(filter: Str) -> List<Int> {
+  read_all("/changes", filter).map(change => json.parse(change).at("number").int())
 }
 
 // Like "x:1 y:2 confirmed by both, stale".
@@ -38,18 +92,4 @@ fn describe_change(change: json.Node) -> Text {
   })
 
   "{origin}: {change.at("kind").text()} {sides.join(" -> ")}"
-}
-
-fn listed(
-  path: Str,
-  filter: Str,
-  as_of: Str?,
-  describe: fn(json.Node) -> Text fails json.Error,
-) -> List<Text> {
-  var query = "filter={filter.percent_encode()}"
-  if as_of is some(time) { query += "&as_of={time.percent_encode()}" }
-  page = json.parse(ann().get("{path}?{query}").body)
-  var described = List<Text>()
-  for item in page.at("items").items() { described.push(describe(item)) }
-  described
 }

@@ -3,6 +3,7 @@
 import json
 import time
 import server/scenarios { TestClient }
+import ./lists { read_all }
 import ./service { ann }
 
 // An item's subject and its names, which sort as the changes of one poll have to.
@@ -10,16 +11,6 @@ type Key = (Bool, List<Text>)
 
 // Each item is its JSON.
 pub data Replay { changes: List<Text> = [], items: Map<Key, Text> = Map() }
-
-// Follows `next` to the end, and returns each item's JSON.
-fn read_all(client: TestClient, path: Str) -> List<Text> {
-  var items = List<Text>(), after = ""
-  loop {
-    page = json.parse(client.get("{path}&after={after}").body)
-    for item in page.at("items").items() { items.push(item.json()) }
-    after = page.at("next").opt_text() else return items
-  }
-}
 
 fn key_of(change: json.Doc) -> Key {
   item = change.at(if change.at("kind").text() == "removed" { "before" } else { "after" })
@@ -68,19 +59,19 @@ fn Replay.apply(edit self, text: Str) {
 // Asks for the changes after the last that it has seen.
 pub fn Replay.catch_up(edit self, client: TestClient = ann()) {
   seen = if @changes.last() is some(last) { json.parse(last).at("number").int() } else { 0 }
-  for change in read_all(client, "/changes?filter=number%3E{seen}") { @apply(change) }
+  for change in read_all("/changes", "number > {seen}", by: client) { @apply(change) }
 }
 
-fn Replay.expect_map(self, query: Str) {
-  expect read_all(ann(), "/nodes?{query}") + read_all(ann(), "/links?{query}")
+fn Replay.expect_map(self, as_of: Str? = none, limit: Int? = none) {
+  expect read_all("/nodes", "", as_of, limit) + read_all("/links", "", as_of, limit)
     == @items.keys().sorted().map(key => copy @items[key])
 }
 
 // The map mustn't be changing. The changes that were seen earlier have to be listed as they were.
 pub fn Replay.expect_whole(edit self) {
   @catch_up()
-  @expect_map("")
-  expect @changes == read_all(ann(), "/changes?")
+  @expect_map()
+  expect @changes == read_all("/changes")
 }
 
 pub fn expect_history_gives_map() {
@@ -94,13 +85,13 @@ pub fn Replay.expect_past_maps(self) {
   for change in @changes {
     at = time_of(json.parse(change))
     if latest != at {
-      if latest is some(earlier) { past.expect_map("limit=3&as_of={earlier}") }
-      past.expect_map("as_of={at - 1us}")
+      if latest is some(earlier) { past.expect_map("{earlier}", limit: 3) }
+      past.expect_map("{at - 1us}")
     }
 
     past.apply(change)
     latest = at
   }
 
-  if latest is some(last) { past.expect_map("as_of={last}") }
+  if latest is some(last) { past.expect_map("{last}") }
 }
