@@ -4,7 +4,7 @@ import server/scenarios { Peers, TestClient, anonymous, as_user, checkpoint, ser
 import server/two_worlds
 import ./testing/fake_simulator { FakeSimulator }
 import ./testing/lists { listed_links }
-import ./testing/service { ann, register, token, wait_for_first_polls, with_server }
+import ./testing/service { add_device, ann, register, token, wait_for_first_polls, with_server }
 
 with scenarios, Peers = FakeSimulator {}
 
@@ -22,8 +22,7 @@ fn strangers() -> List<TestClient> {
 
 test "every route but /healthz refuses a missing token, and one that's nearly right" {
   with_server(() => {
-    Peers.answer("10.0.0.1", "x", ["1 y 2"])
-    _ = register("10.0.0.1")
+    add_device("10.0.0.1", "x", ["1 y 2"])
     wait_for_first_polls()
 
     routes = served_routes().filter(route => route.1 != "/healthz")

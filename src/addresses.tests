@@ -4,7 +4,9 @@ import server/scenarios {
   start, start_command, wait,
 }
 import ./testing/fake_simulator { FakeSimulator }
-import ./testing/service { ann, register, wait_for_first_polls, wait_for_next_polls, with_server }
+import ./testing/service {
+  add_device, ann, register, wait_for_first_polls, wait_for_next_polls, with_server,
+}
 
 with scenarios, Peers = FakeSimulator {}
 
@@ -116,8 +118,7 @@ test "the service doesn't start without a simulator and tokens, and says which i
 
 test "an address that stops answering shows why and since when, until it answers again" {
   with_server(() => {
-    Peers.answer("10.0.0.1", "x", [])
-    _ = register("10.0.0.1")
+    add_device("10.0.0.1", "x", [])
     wait_for_first_polls()
     answered_at = shown("10.0.0.1", "last_answered_at")
 
@@ -142,13 +143,9 @@ test "an address that stops answering shows why and since when, until it answers
 
 test "devices that hang don't hold up one that answers" {
   with_server(() => {
-    for n in 1..=20 {
-      Peers.answer("10.0.1.{n}", "slow", [], delay: 1m)
-      _ = register("10.0.1.{n}")
-    }
+    for n in 1..=20 { add_device("10.0.1.{n}", "slow", [], delay: 1m) }
 
-    Peers.answer("10.0.0.1", "x", [])
-    _ = register("10.0.0.1")
+    add_device("10.0.0.1", "x", [])
     wait_for_first_polls()
     expect shown("10.0.0.1", "status") == "answering"
   })
@@ -156,10 +153,7 @@ test "devices that hang don't hold up one that answers" {
 
 fn register_hung(count: Int) -> List<Text> {
   hung = List.filled_by(count, n => "10.1.{n / 256}.{n % 256}")
-  for ip in hung {
-    Peers.answer(ip, "slow", [], delay: 1m)
-    expect register(ip).status() == 201
-  }
+  for ip in hung { add_device(ip, "slow", [], delay: 1m) }
 
   hung
 }
@@ -181,10 +175,7 @@ test "every address keeps being polled when far more hang than are polled at onc
   with_server(() => {
     hung = register_hung(300)
     answering = List.filled_by(20, n => "10.0.0.{n}")
-    for ip in answering {
-      Peers.answer(ip, "x", [])
-      _ = register(ip)
-    }
+    for ip in answering { add_device(ip, "x", []) }
 
     for _ in 0..2 {
       since = checkpoint()
@@ -200,8 +191,7 @@ test "every address keeps being polled when far more hang than are polled at onc
 
 test "a poll that a crash cuts short is made again, and isn't counted against the device" {
   with_server(() => {
-    Peers.answer("10.0.0.1", "x", [], delay: 3s)
-    _ = register("10.0.0.1")
+    add_device("10.0.0.1", "x", [], delay: 3s)
     wait_for_first_polls()
     kill()
     start([])

@@ -1,26 +1,16 @@
 // Slow requests mustn't hold up the polls, or other engineers.
 import sql
 import tasks
-import server/db
 import server/scenarios { Peers, becomes_true, checkpoint, wait }
-import server/test_db
+import ./testing/direct_sql { in_one_transaction }
 import ./testing/fake_simulator { FakeSimulator }
-import ./testing/service { ann, bob, register, with_server }
+import ./testing/service { add_device, ann, bob, register, with_server }
 
 with scenarios, Peers = FakeSimulator {}
 
 // A statement takes none of a scene's time, so a request is made slow by a lock that it waits for.
 // This holds the lock for 25 s, which is less than a request may take.
-fn hold(lock: Sql) {
-  var database = test_db.of_scene()
-  database.idle_transaction_timeout = none
-  with db.Pool = db.new_pool(), db.Db = database {
-    db.transaction_no_retry(tx => {
-      _ = tx.execute_and_count(db.unchecked(lock))
-      wait(25s)
-    })
-  }
-}
+fn hold(lock: Sql) { in_one_transaction([:send(lock), :pause(25s)]) }
 
 // Each of these is held up by a lock that a poll which finds nothing new doesn't need.
 table Slow      | lock: Sql {
@@ -44,8 +34,7 @@ fn Slow.request(self, n: Int) {
 fn while_waiting(slow: Slow, count: Int, meanwhile: fn()) {
   with_server(() => {
     for ip in ["10.0.0.1"] + List.filled_by(count, n => "10.0.1.{n}") {
-      Peers.answer(ip, "x", ["1 y 2"])
-      _ = register(ip)
+      add_device(ip, "x", ["1 y 2"])
     }
 
     // A first poll changes the map, so it would wait for the test's lock too.

@@ -1,8 +1,7 @@
 // No route or job should be able to break the database's rules, so these send it plain statements.
 import sql
-import server/db
 import server/scenarios { Peers }
-import server/test_db
+import ./testing/direct_sql { Step, in_one_transaction }
 import ./testing/fake_simulator { FakeSimulator }
 import ./testing/lists { listed_links, listed_nodes }
 import ./testing/service { register, wait_for_first_polls, wait_for_next_polls, with_server }
@@ -28,14 +27,7 @@ fn with_network(scene: fn()) {
 
 // Sends the statements in one transaction.
 fn outcome_of(statements: [Sql]) -> Text {
-  with db.Pool = db.new_pool(), db.Db = test_db.of_scene() {
-    db.transaction(
-      tx => for statement in statements { tx.execute(db.unchecked(statement)) }
-    ) catch e {
-      return "{e.detail()}"
-    }
-  }
-
+  in_one_transaction(statements.map(it => Step.send(it))) catch e { return "{e.detail()}" }
   "committed"
 }
 

@@ -6,16 +6,10 @@ import ./testing/lists {
 }
 import ./testing/old_versions { upgrade, with_old_database }
 import ./testing/service {
-  ann, bob, register, wait_for_first_polls, wait_for_next_polls, with_server,
+  add_device, ann, bob, register, wait_for_first_polls, wait_for_next_polls, with_server,
 }
 
 with scenarios, Peers = FakeSimulator {}
-
-fn add_device(ip: Str, device: Str, lines: [Text]) {
-  Peers.answer(ip, device, lines)
-  expect register(ip).status() == 201
-  wait_for_first_polls()
-}
 
 // Returns the changes that `step` and a round of polls add.
 fn added_by(step: fn()) -> List<Text> {
@@ -261,6 +255,7 @@ test "a time that can't be read is refused, and so is one before the history beg
 test "one address and the changes ignore as_of" {
   with_server(() => {
     add_device("10.0.0.1", "core", ["2 edge 7"])
+    wait_for_first_polls()
     for path in ["/addresses/10.0.0.1", "/changes"] {
       given = ann().get("{path}?as_of=yesterday")
       expect given.status() == 200 and given.body == ann().get(path).body
@@ -328,6 +323,7 @@ test "each long word is shortened in a port's name, and nothing else is" {
 
     short: List<Text> = ["Eth1/1", "Fa0/1", "Fo1/1/1", "Gi0/1.100", "Hu1/0/49", "Twe1/0/1"]
     add_device("10.0.0.3", "lab", long.map(port => "{port} Ethernet1 eth0"))
+    wait_for_first_polls()
     expect listed_links(`device = "lab"`)
       == short.map(port => "Ethernet1:eth0 lab:{port} one_sided by b")
     expect listed_nodes(`device = "Eth1"`).is_empty()
@@ -358,6 +354,7 @@ test "a port's name is too long or not as it was sent, before it's shortened" {
     ones = "1".repeat(240)
     link = "ap:eth0 lab:Gi{ones} one_sided by b"
     add_device("10.0.0.3", "lab", ["GigabitEthernet{ones} ap eth0"])
+    wait_for_first_polls()
     expect ann().get("/addresses/10.0.0.3").text_at("status") == "answering"
     expect listed_links() == [link]
 
@@ -434,6 +431,7 @@ test "the first map is the one at the start, and an earlier time is told when th
 test "a change has every field, and shows its item as that item's list does" {
   with_server(() => {
     add_device("10.0.0.1", "x", ["1 x 2"])
+    wait_for_first_polls()
     listed = ann().get("/changes")
     for n, (subject, path) in [("node", "/nodes"), ("link", "/links")] {
       expect listed.json_at("items.{n}")
@@ -448,6 +446,7 @@ test "a change has every field, and shows its item as that item's list does" {
 test "unregistering records all that goes, and who took it away" {
   with_server(() => {
     add_device("2001:db8::1", "y", ["1 x 2"])
+    wait_for_first_polls()
     _ = register("10.0.0.9")
     expect added_by(() => {
       for ip in ["10.0.0.9", "2001:DB8:0::1"] {
@@ -469,7 +468,9 @@ fn with_dead_address(scene: fn()) {
   with_server(() => {
     add_device("10.0.0.1", "core", ["1 edge 7", "2 phone eth0"])
     add_device("10.0.0.2", "edge", [])
+    wait_for_first_polls()
     add_device("10.0.1.1", "core", ["1 edge 7", "2 phone eth0"])
+    wait_for_first_polls()
     Peers.switch_off("10.0.1.1")
     wait_for_next_polls()
     Peers.answer("10.0.0.1", "core", ["1 edge 7"])
@@ -512,6 +513,7 @@ test "an address that's registered again starts afresh, and keeps its changes" {
 test "a new chassis id changes both nodes at once, and not the neighbor that stays" {
   with_server(() => {
     add_device("10.0.0.1", "x", ["1 y 2"])
+    wait_for_first_polls()
     expect added_by(() => Peers.answer("10.0.0.1", "w", ["1 y 2"])) == [
       "answer 10.0.0.1: added null -> w answering at [10.0.0.1]",
       "answer 10.0.0.1: removed x answering at [10.0.0.1] -> null",
@@ -524,6 +526,7 @@ test "a new chassis id changes both nodes at once, and not the neighbor that sta
 test "a change is later than the last, even if the clock has been set back" {
   with_server(() => {
     add_device("10.0.0.1", "x", [])
+    wait_for_first_polls()
     expect Clock.now() - 1s <= time_of(1) <= Clock.now()
     move_clock(0s - 1h)
     expect ann().delete("/addresses/10.0.0.1").status() == 204

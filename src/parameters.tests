@@ -3,7 +3,7 @@ import json
 import random { Rng }
 import server/scenarios { Peers, anonymous, served_routes }
 import ./testing/fake_simulator { FakeSimulator }
-import ./testing/service { ann, register, wait_for_first_polls, with_server }
+import ./testing/service { add_device, ann, wait_for_first_polls, with_server }
 
 with scenarios, Peers = FakeSimulator {}
 
@@ -26,8 +26,7 @@ test "a list refuses a parameter that it doesn't take, and names it" {
 
 test "a list's own parameters may be empty, and the other routes ignore any" {
   with_server(() => {
-    Peers.answer("10.0.0.1", "x", List.filled_by(6, n => "{n} y {n}"))
-    _ = register("10.0.0.1")
+    add_device("10.0.0.1", "x", List.filled_by(6, n => "{n} y {n}"))
     wait_for_first_polls()
 
     page = ann().get("/links?filter=&after=&limit=5")

@@ -1,14 +1,11 @@
 import server/scenarios { FakeResponse, Peers, set_peer, wait }
 import ./testing/fake_simulator { FakeSimulator, Fault, empty_table_of_size }
 import ./testing/lists { listed_links, listed_nodes }
-import ./testing/service { ann, register, wait_for_first_polls, wait_for_next_polls, with_server }
+import ./testing/service {
+  add_device, ann, register, wait_for_first_polls, wait_for_next_polls, with_server,
+}
 
 with scenarios, Peers = FakeSimulator {}
-
-fn add_device(ip: Str, device: Str, lines: [Text]) {
-  Peers.answer(ip, device, lines)
-  expect register(ip).status() == 201
-}
 
 test "a device on three addresses is one node, and its link is confirmed by the other end" {
   with_server(() => {
@@ -131,8 +128,7 @@ test "unregistering an address takes away what only it reported" {
 
 test "an answer that arrives after its address was unregistered is dropped" {
   with_server(() => {
-    Peers.answer("10.0.0.1", "x", ["1 y 2"], delay: 3s)
-    _ = register("10.0.0.1")
+    add_device("10.0.0.1", "x", ["1 y 2"], delay: 3s)
     wait_for_first_polls()
     expect ann().delete("/addresses/10.0.0.1").status() == 204
     add_device("10.0.0.1", "z", [])

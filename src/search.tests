@@ -1,7 +1,9 @@
 import server/scenarios { Peers, anonymous }
 import ./testing/fake_simulator { FakeSimulator }
 import ./testing/lists { get_list, listed_links, listed_nodes }
-import ./testing/service { ann, register, wait_for_first_polls, wait_for_next_polls, with_server }
+import ./testing/service {
+  add_device, ann, register, wait_for_first_polls, wait_for_next_polls, with_server,
+}
 
 with scenarios, Peers = FakeSimulator {}
 
@@ -67,8 +69,7 @@ test "only a whole MAC address is found in another spelling" {
 
 test "an access point that's named after its MAC address is found by that part of its name" {
   with_server(() => {
-    Peers.answer("10.0.0.1", "x", ["1 AP001a.2b3c.4d5e eth0"])
-    _ = register("10.0.0.1")
+    add_device("10.0.0.1", "x", ["1 AP001a.2b3c.4d5e eth0"])
     wait_for_first_polls()
     expect listed_nodes(`device contains "001a.2b3c.4d5e"`) == ["AP001a.2b3c.4d5e unpolled at []"]
   })
@@ -134,8 +135,7 @@ test "any list's next page has the rest, even if the last page's items have gone
     path = each("/links", "/nodes", "/addresses")
     padding = each("", "x".repeat(254), "é".repeat(127), `"`.repeat(254))
     for n in 1..=3 {
-      Peers.answer("10.0.0.{n}", "{padding}{n}", ["{padding}p {padding}{n} {padding}q"])
-      _ = register("10.0.0.{n}")
+      add_device("10.0.0.{n}", "{padding}{n}", ["{padding}p {padding}{n} {padding}q"])
     }
 
     wait_for_first_polls()

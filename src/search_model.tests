@@ -4,10 +4,11 @@ import json
 import random { Rng }
 import time
 import server/scenarios { Peers, move_clock, wait }
+import ./testing/direct_sql { save_change_at }
 import ./testing/fake_simulator { FakeSimulator }
 import ./testing/lists { get_list, read_all }
 import ./testing/old_versions { save_old_answer, upgrade, with_old_database }
-import ./testing/service { ann, register, save_change_at, wait_for_first_polls, with_server }
+import ./testing/service { add_device, ann, register, wait_for_first_polls, with_server }
 
 with scenarios, Peers = FakeSimulator {}
 
@@ -256,8 +257,7 @@ fn set_up_network() {
   wait(10s)
 
   // This comes and goes, and so is only in the history.
-  Peers.answer("10.0.0.6", "axb", ["1 core gi2", "2 CORE 1"])
-  _ = register("10.0.0.6")
+  add_device("10.0.0.6", "axb", ["1 core gi2", "2 CORE 1"])
   wait_for_first_polls()
   _ = ann().delete("/addresses/10.0.0.6")
   for ip in ["10.0.0.1", "10.0.0.3"] { Peers.switch_off(ip) }
@@ -451,10 +451,7 @@ test "any part of a name, as a list shows it, finds just the names that have it"
   set_time_limit(5m)
   (listing, field) = each((Listing.addresses, "ip"), (Listing.nodes, "device"))
   with_server(() => {
-    for (ip, device) in look_alikes {
-      Peers.answer(ip, device, [])
-      _ = register(ip)
-    }
+    for (ip, device) in look_alikes { add_device(ip, device, []) }
 
     wait_for_first_polls()
     items = read_all("/{listing}", limit: 1000)

@@ -1,10 +1,11 @@
 // A search by a day or a range of addresses finds all that lies in it, and nothing else.
 import server/scenarios { Peers }
+import ../testing/direct_sql { save_change_at }
 import ../testing/fake_simulator { FakeSimulator }
 import ../testing/lists {
   get_list, listed_changes, listed_ips, listed_links, listed_nodes, time_of,
 }
-import ../testing/service { register, save_change_at, wait_for_next_polls, with_server }
+import ../testing/service { add_device, wait_for_next_polls, with_server }
 
 with scenarios, Peers = FakeSimulator {}
 
@@ -21,10 +22,7 @@ const devices: List<(Text, Text)> = [
 // Each device sees an access point of its own. It's 09:00 on 2027-03-01.
 fn with_network(scene: fn()) {
   with_server(() => {
-    for (ip, device) in devices {
-      Peers.answer(ip, device, ["1 ap-{device} eth0"])
-      _ = register(ip)
-    }
+    for (ip, device) in devices { add_device(ip, device, ["1 ap-{device} eth0"]) }
 
     wait_for_next_polls()
     scene()

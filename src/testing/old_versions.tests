@@ -6,8 +6,8 @@ import server/test_db
 import ../database
 import ../devices { Outcome }
 import ../main
-import ../saved_map
 import ../topology { End, Neighbor, Report }
+import ./direct_sql { in_one_transaction }
 import ./fake_simulator { line_in }
 import ./service { ann, settings }
 
@@ -43,23 +43,19 @@ pub fn upgrade(poll_interval: Str = "10s") {
 // Saves a poll as the version with long names did, which differed only in how it read a reply. The
 // address's next poll is ten seconds after an upgrade.
 fn save_old_poll(ip: Str, outcome: Outcome) {
-  with db.Pool = db.new_pool(), db.Db = test_db.of_scene() {
-    db.transaction(tx => {
-      tx.execute(db.unchecked("""
-        insert into address (ip, next_poll_at) values ({ip}, now() + {1h}) on conflict do nothing
-        """))
+  insert: Sql = """
+    insert into address (ip, next_poll_at) values ({ip}, now() + {1h}) on conflict do nothing
+    """
 
-      tx.execute(db.unchecked(match outcome {
-        :answered(report) => """
-          update address set status = 'answering', failure = null, device = {report.device}
-          where ip = {ip}
-          """
-        :failed(_) => "update address set status = 'failing', failure = 'timed_out' where ip = {ip}"
-      }))
-
-      saved_map.record_poll(edit tx, ip, outcome)
-    })
+  update: Sql = match outcome {
+    :answered(report) => """
+      update address set status = 'answering', failure = null, device = {report.device}
+      where ip = {ip}
+      """
+    :failed(_) => "update address set status = 'failing', failure = 'timed_out' where ip = {ip}"
   }
+
+  in_one_transaction([:send(insert), :send(update), :record_poll(ip, outcome)])
 }
 
 // Its lines are like those of `FakeSimulator.answer`.

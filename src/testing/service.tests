@@ -2,10 +2,13 @@
 // its engineers.
 import json
 import server/db { Schema }
-import server/scenarios { Reply, TestClient, as_user, peer_address, wait }
+import server/scenarios { Peers, Reply, TestClient, as_user, peer_address, wait }
 import server/test_db
 import ../database
 import ../main
+import ./fake_simulator { FakeSimulator }
+
+with Peers = FakeSimulator {}
 
 pub const token: Str = "anns-token-for-the-tests"
 const bobs_token: Str = "bobs-token-for-the-tests"
@@ -23,16 +26,6 @@ pub fn with_server(scene: fn()) {
   test_db.run(main.main, database.Migrations.steps, settings: settings().map(it => it[..]), scene)
 }
 
-// No poll can be timed to the microsecond. This change adds a node that's named after its time.
-pub fn save_change_at(at: Str) {
-  with db.Pool = db.new_pool(), db.Db = test_db.of_scene() {
-    _ = db.execute(db.unchecked("""
-      insert into change (at, cause, subject, kind, a_device, b_device, status, addresses)
-      values ({at}::text::timestamptz, 'start', 'node', 'added', {at}, {at}, 'unpolled', '\{\}')
-      """))
-  }
-}
-
 // Waits for new addresses to be polled, but not for the others to be polled again.
 pub fn wait_for_first_polls() { wait(1s) }
 
@@ -48,4 +41,10 @@ pub fn bob() -> TestClient {
 
 pub fn register(ip: Str, by: TestClient = ann()) -> Reply {
   by.post("/addresses", json.object().put("ip", ip).finish())
+}
+
+// Has the device answer at this address, and registers it. It doesn't wait for the first poll.
+pub fn add_device(ip: Str, device: Str, lines: [Text], delay: Duration = 0s) {
+  Peers.answer(ip, device, lines, delay)
+  expect register(ip).status() == 201
 }
