@@ -1,15 +1,106 @@
-// This version starts on a map that was saved with long port names.
+// This version starts on a database that an older one left.
 import sql
 import server/scenarios { Peers, becomes_true, checkpoint, main_host, move_clock, start }
 import server/test_db
 import ./port_name
+import ./testing/cables_life { ann_unregisters, cable, core, core_twice, edge }
 import ./testing/fake_simulator { FakeSimulator }
-import ./testing/lists { listed_changes, listed_links, time_of }
+import ./testing/lists { added_by, get_list, listed_changes, listed_links, listed_nodes, time_of }
 import ./testing/old_versions { save_old_answer, save_old_failure, upgrade, with_old_database }
 import ./testing/replay { Replay, expect_history_gives_map }
 import ./testing/service { ann, wait_for_next_polls }
 
 with scenarios, Peers = FakeSimulator {}
+
+// ## From before the history
+
+// The rows of a map in which core and edge see each other. The database's rules only let them be
+// added together.
+const old_rows: Sql = """
+  with addresses as (
+    insert into address (ip, status, failure, device) values ('10.0.0.1', 'answering', null, 'core'),
+      ('10.0.0.2', 'answering', null, 'edge'), ('10.0.1.1', 'failing', 'unreachable', 'core')
+  ), reports as (
+    insert into report values
+      ('10.0.0.1', 'core', false), ('10.0.0.2', 'edge', false), ('10.0.1.1', 'core', true)
+  ), neighbors as (
+    insert into neighbor values ('10.0.0.1', '1', 'edge', '7'), ('10.0.0.2', '7', 'core', '1'),
+      ('10.0.1.1', '1', 'edge', '7')
+  ), nodes as (
+    insert into node values ('edge', 'answering', array['10.0.0.2']),
+      ('core', 'answering', array['10.0.0.1', '10.0.1.1'])
+  )
+  insert into link values ('core', '1', 'edge', '7', 'confirmed', 'both', false)
+  """
+
+fn with_history_begun(scene: fn()) {
+  with_old_database(:without_history, [old_rows], () => {
+    Peers.answer("10.0.0.1", "core", ["1 edge 7"])
+    Peers.answer("10.0.0.2", "edge", ["7 core 1"])
+    upgrade()
+    scene()
+  })
+}
+
+test "the map that an older version left is recorded once, and changes go on from there" {
+  with_history_begun(() => {
+    wait_for_next_polls()
+    expect listed_changes() == [
+      "start: added null -> {core_twice}",
+      "start: added null -> {edge}",
+      "start: added null -> {cable} confirmed by both",
+    ]
+
+    expect time_of(1) == time_of(3)
+    expect added_by(() => start([])).is_empty()
+
+    ann_unregisters()
+    expect time_of(3) < time_of(4)
+  })
+}
+
+test "the first map is the one at the start, and an earlier time is told when that was" {
+  with_history_begun(() => {
+    began = time_of(1)
+    for step in [1, 2] {
+      expect listed_links(as_of: "{began}") == ["{cable} confirmed by both"]
+      expect listed_nodes(as_of: "{began}") == [core_twice, edge]
+      if step == 1 { ann_unregisters() }
+    }
+
+    refused = get_list("/nodes", as_of: "{began - 1us}")
+    expect refused.status() == 400 and refused.text_at("error") == "the history began at {began}"
+  })
+}
+
+test "a map from before the history is recorded as it was, and then shortened" {
+  rows: Sql = """
+    with addresses as (
+      insert into address (ip, status, failure, device) values ('10.0.0.1', 'failing', 'timed_out', 'x')
+    ), reports as (
+      insert into report values ('10.0.0.1', 'x', true)
+    ), neighbors as (
+      insert into neighbor values ('10.0.0.1', 'Ethernet1', 'x', 'Eth2')
+    ), nodes as (
+      insert into node values ('x', 'silent', array['10.0.0.1'])
+    )
+    insert into link values ('x', 'Eth2', 'x', 'Ethernet1', 'one_sided', 'b', true)
+    """
+
+  with_old_database(:without_history, [rows], () => {
+    upgrade()
+    expect listed_changes() == [
+      "start: added null -> x silent at [10.0.0.1]",
+      "start: added null -> x:Eth2 x:Ethernet1 one_sided by b, stale",
+      "start: added null -> x:Eth1 x:Eth2 one_sided by a, stale",
+      "start: removed x:Eth2 x:Ethernet1 one_sided by b, stale -> null",
+    ]
+
+    expect_history_gives_map()
+  })
+}
+
+// ## From long port names
 
 const cores_table: List<Text> = ["2 edge 7", "Te1/0/8 edge TenGigabitEthernet1/1/1"]
 
@@ -126,33 +217,6 @@ test "a saved name is shortened just as a reply's is" {
     wait_for_next_polls()
     expect ann().get("/addresses/10.0.0.1").json_at("last_answered_at") != "null"
     expect listed_changes(`cause = "answer"`).size == 2 + names.size  // Those are the old poll's.
-  })
-}
-
-test "a map from before the history is recorded as it was, and then shortened" {
-  rows: Sql = """
-    with addresses as (
-      insert into address (ip, status, failure, device) values ('10.0.0.1', 'failing', 'timed_out', 'x')
-    ), reports as (
-      insert into report values ('10.0.0.1', 'x', true)
-    ), neighbors as (
-      insert into neighbor values ('10.0.0.1', 'Ethernet1', 'x', 'Eth2')
-    ), nodes as (
-      insert into node values ('x', 'silent', array['10.0.0.1'])
-    )
-    insert into link values ('x', 'Eth2', 'x', 'Ethernet1', 'one_sided', 'b', true)
-    """
-
-  with_old_database(:without_history, [rows], () => {
-    upgrade()
-    expect listed_changes() == [
-      "start: added null -> x silent at [10.0.0.1]",
-      "start: added null -> x:Eth2 x:Ethernet1 one_sided by b, stale",
-      "start: added null -> x:Eth1 x:Eth2 one_sided by a, stale",
-      "start: removed x:Eth2 x:Ethernet1 one_sided by b, stale -> null",
-    ]
-
-    expect_history_gives_map()
   })
 }
 

@@ -2,7 +2,7 @@
 import json
 import time
 import server/scenarios { Reply, TestClient }
-import ./service { ann }
+import ./service { ann, wait_for_next_polls }
 
 // Asks for one page.
 pub fn get_list(
@@ -58,6 +58,14 @@ pub fn listed_nodes(filter: Str = "", as_of: Str? = none) -> List<Text> {
 
 pub fn listed_changes(filter: Str = "") -> List<Text> {
   read_all("/changes", filter).map(change => describe_change(json.parse(change).root()))
+}
+
+// Returns the changes that `step` and a round of polls add.
+pub fn added_by(step: fn()) -> List<Text> {
+  count = listed_changes().size
+  step()
+  wait_for_next_polls()
+  copy listed_changes()[count..]
 }
 
 pub fn listed_ips(filter: Str) -> List<Text> {

@@ -4,11 +4,11 @@ import json
 import random { Rng }
 import time
 import server/scenarios { Peers, move_clock, wait }
-import ./testing/direct_sql { save_change_at }
-import ./testing/fake_simulator { FakeSimulator }
-import ./testing/lists { get_list, read_all }
-import ./testing/old_versions { save_old_answer, upgrade, with_old_database }
-import ./testing/service { add_device, ann, register, wait_for_first_polls, with_server }
+import ../testing/direct_sql { save_change_at }
+import ../testing/fake_simulator { FakeSimulator }
+import ../testing/lists { get_list, read_all }
+import ../testing/old_versions { save_old_answer, upgrade, with_old_database }
+import ../testing/service { add_device, ann, register, wait_for_first_polls, with_server }
 
 with scenarios, Peers = FakeSimulator {}
 

@@ -2,8 +2,8 @@
 import json
 import random { Rng }
 import server/scenarios { Peers, anonymous, served_routes }
-import ./testing/fake_simulator { FakeSimulator }
-import ./testing/service { add_device, ann, wait_for_first_polls, with_server }
+import ../testing/fake_simulator { FakeSimulator }
+import ../testing/service { add_device, ann, wait_for_first_polls, with_server }
 
 with scenarios, Peers = FakeSimulator {}
 
@@ -37,6 +37,17 @@ test "a list's own parameters may be empty, and the other routes ignore any" {
 
     expect ann().post("/addresses?x=1", `{"ip":"10.0.0.2"}`).status() == 201
     expect ann().delete("/addresses/10.0.0.2?x=1").status() == 204
+  })
+}
+
+test "one address and the changes ignore as_of" {
+  with_server(() => {
+    add_device("10.0.0.1", "core", ["2 edge 7"])
+    wait_for_first_polls()
+    for path in ["/addresses/10.0.0.1", "/changes"] {
+      given = ann().get("{path}?as_of=yesterday")
+      expect given.status() == 200 and given.body == ann().get(path).body
+    }
   })
 }
 
