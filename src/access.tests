@@ -15,6 +15,7 @@ fn strangers() -> List<TestClient> {
     "Bearer {token[..token.size - 1]}",
     "Bearer {token}x",
     "Bearer {token.upper_ascii()}",
+    "Bearer a-guess",
   ]
 
   [anonymous()] + wrong.map(header => as_user("eve").with_header("authorization", header))

@@ -34,12 +34,6 @@ test "when several engineers register an address at once, one of them adds it" {
   })
 }
 
-test "a stranger can't register an address" {
-  with_server(() => {
-    expect anonymous().post("/addresses", `{"ip":"10.0.0.1"}`).status() == 401
-  })
-}
-
 fn shown(ip: Str, field: Str) -> Text { ann().get("/addresses/{ip}").text_at(field) }
 
 test "an address is polled at once, and then on its schedule" {

@@ -119,7 +119,7 @@ test "a failing address can't lose a line, even if the map is merged again to ma
       touch_y,
     ])
 
-    // The last release saves a failed poll in this way, and still serves during a deploy.
+    // The rule is checked at the commit, so a line that's deleted and written again isn't lost.
     rewritten = outcome_of([
       "delete from report where address = '10.0.0.3'",
       "insert into report values ('10.0.0.3', 'y', true)",

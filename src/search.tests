@@ -277,14 +277,3 @@ test "a state that doesn't exist is refused, and doesn't just find nothing" {
     expect listed_nodes(`address.any(status = "failing" and ^status = "silent")`).is_empty()
   })
 }
-
-test "a stranger sees nothing and changes nothing" {
-  with_network(() => {
-    stranger = each(anonymous(), anonymous().with_header("authorization", "Bearer a-guess"))
-    for path in ["/links", "/nodes", "/addresses", "/addresses/10.0.0.1"] {
-      expect stranger.get(path).status() == 401
-    }
-
-    expect stranger.delete("/addresses/10.0.0.1").status() == 401
-  })
-}
