@@ -4,13 +4,12 @@
 It takes several minutes. From the project's top, with a DATA that hasn't been used:
 
     stet build
-    PROGRAM=tmp/main PORT=8080 URL=http://127.0.0.1:8080 DATA=tmp/campus \\
-      kit/bin/with-database slow/campus.py
+    PROGRAM=tmp/main PORT=8080 DATA=tmp/campus kit/bin/with-database slow/campus.py
 """
 import os, statistics, sys, time
 sys.path.insert(0, os.path.join(os.path.dirname(__file__), "..", "test"))
-from harness import Simulator, call, count, reply, running_mapper, search, wait_until
-from past_searches import check_searches
+from harness import Simulator, count, register_and_wait, reply, running_mapper, search
+from past_maps_helper import check_searches
 
 SWITCHES, PHONES = 400, 30
 IPS = [f"10.0.{n // 256}.{n % 256}" for n in range(SWITCHES)]
@@ -89,9 +88,7 @@ MAP_SEARCHES = [
 ]
 
 with running_mapper("1s", Campus):
-    for ip in IPS:
-        call("/addresses", {"ip": ip})
-    wait_until("all have answered", lambda: count("/addresses", 'status != "answering"') == 0)
+    register_and_wait(IPS)
 
     first_round, last = run_rounds(4)
     first_searches = sum(seconds_for(*it) for it in MAP_SEARCHES)

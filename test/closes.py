@@ -2,7 +2,7 @@
 """However a simulator ends a connection between requests, that fails no poll. Each connection draws
 how many requests it answers, and when and how it then ends, with no warning."""
 import collections, os, random, select, socket, struct, time
-from harness import Simulator, call, count, expect_count, reply, running_mapper, wait_until
+from harness import Simulator, call, count, expect_count, register, reply, running_mapper, wait_until
 
 IPS = [f"10.0.0.{n}" for n in range(1, 101)]
 ROUNDS = int(os.environ.get("ROUNDS", 8))
@@ -56,8 +56,8 @@ class Closing(Simulator):
 with running_mapper("1s", Closing):
     for n, ip in enumerate(IPS + [SLOW_IP]):
         Simulator.replies[ip] = reply(f"switch{n}", [("1", f"phone{n}", "eth0")])
-        call("/addresses", {"ip": ip})
 
+    register(IPS + [SLOW_IP])
     wait_until(f"each has answered {ROUNDS} times", lambda: min(answers[ip] for ip in IPS) >= ROUNDS)
     expect_count("/changes", 'cause = "failure"', 0)
     expect_count("/addresses", 'status = "answering"', len(IPS) + 1)

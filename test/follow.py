@@ -1,8 +1,8 @@
 #!/usr/bin/env python3
 """Follows /changes while two copies poll 50 restless devices, and one of the copies is killed."""
-import os, random, time
+import random, time
 from datetime import datetime
-from harness import Simulator, call, every, reply, running_mapper, search, start_copy, wait_until
+from harness import OTHER_PORT, Simulator, every, register, reply, running_mapper, search, start_copy, wait_until
 
 IPS = [f"10.0.0.{n}" for n in range(50)]
 is_quiet = False
@@ -78,10 +78,9 @@ def has_settled():
 
 
 with running_mapper("1s", Restless):
-    other = start_copy(int(os.environ["PORT"]) + 2, "1s")
+    other = start_copy(OTHER_PORT, "1s")
     try:
-        for ip in IPS:
-            call("/addresses", {"ip": ip})
+        register(IPS)
         follow_for(8)
     finally:
         other.kill()

@@ -2,6 +2,9 @@
 import contextlib, hashlib, http.server, json, os, subprocess, threading, time, urllib.parse, urllib.request
 
 TOKEN = "a-token-for-this-script"
+PORT = int(os.environ["PORT"])
+SIMULATOR_PORT = PORT + 1
+OTHER_PORT = PORT + 2  # for a second copy
 
 
 def longest_id(name):
@@ -33,10 +36,10 @@ class Simulator(http.server.BaseHTTPRequestHandler):
         pass
 
 
-def call(path, body=None, method=None):
+def call(path, body=None, method=None, port=PORT):
     headers = {"authorization": f"Bearer {TOKEN}", "content-type": "application/json"}
     data = body and json.dumps(body).encode()
-    request = urllib.request.Request(os.environ["URL"] + path, data, headers, method=method)
+    request = urllib.request.Request(f"http://127.0.0.1:{port}{path}", data, headers, method=method)
     with urllib.request.urlopen(request) as got:
         return None if got.status == 204 else json.load(got)
 
@@ -57,14 +60,14 @@ def count(path, text="", **more):
     return sum(1 for _ in every(path, text, **more))
 
 
-def wait_until(what, condition):
+def wait_until(what, condition, seconds=300):
     start, slowest = time.monotonic(), 0
     while True:
         asked = time.monotonic()
         if condition():
             break
         slowest = max(slowest, time.monotonic() - asked)
-        assert asked - start < 300, f"gave up waiting until {what}"
+        assert asked - start < seconds, f"gave up waiting until {what}"
         time.sleep(0.5)
     took = time.monotonic() - start
     print(f"{took:6.1f} s until {what}, and the slowest look took {slowest:.2f} s", flush=True)
@@ -77,33 +80,48 @@ def expect_count(path, text, expected, **more):
     print(f"{time.monotonic() - start:6.2f} s for {found} of {path} {text[:60]}", flush=True)
 
 
-def is_serving():
+def register(ips):
+    for ip in ips:
+        call("/addresses", {"ip": ip})
+
+
+def register_and_wait(ips):
+    register(ips)
+    wait_until("all have answered", lambda: count("/addresses", 'status != "answering"') == 0)
+
+
+def psql(*statements):
+    options = [word for statement in statements for word in ("-c", statement)]
+    subprocess.run(["psql", os.environ["DATABASE_URL"], "-q", *options], check=True)
+
+
+def is_serving(port=PORT):
     try:
-        return call("/nodes") == {"items": []}
+        return call("/nodes", port=port) == {"items": []}
     except OSError:
         return False
 
 
-def simulator_port():
-    return int(os.environ["PORT"]) + 1
+def start_simulator(devices):
+    http.server.ThreadingHTTPServer.request_queue_size = 256
+    simulator = http.server.ThreadingHTTPServer(("127.0.0.1", SIMULATOR_PORT), devices)
+    threading.Thread(target=simulator.serve_forever, daemon=True).start()
 
 
-def start_copy(port, poll_interval):
-    return subprocess.Popen([os.environ["PROGRAM"]], env={
+def start_copy(port, poll_interval, log=None):
+    return subprocess.Popen([os.environ["PROGRAM"]], stderr=log, env={
         **os.environ,
         "PORT": str(port),
         "ENGINEER_TOKENS": f"ann:{TOKEN}",
-        "SIMULATOR_URL": f"http://127.0.0.1:{simulator_port()}",
+        "SIMULATOR_URL": f"http://127.0.0.1:{SIMULATOR_PORT}",
         "POLL_INTERVAL": poll_interval,
     })
 
 
 @contextlib.contextmanager
 def running_mapper(poll_interval, devices=Simulator):
-    http.server.ThreadingHTTPServer.request_queue_size = 256
-    simulator = http.server.ThreadingHTTPServer(("127.0.0.1", simulator_port()), devices)
-    threading.Thread(target=simulator.serve_forever, daemon=True).start()
-    mapper = start_copy(os.environ["PORT"], poll_interval)
+    start_simulator(devices)
+    mapper = start_copy(PORT, poll_interval)
 
     try:
         wait_until("it serves", is_serving)

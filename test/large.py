@@ -1,7 +1,8 @@
 #!/usr/bin/env python3
 """Maps the largest table that a device may send, beside a network of SWITCHES 48-port switches."""
-import os, subprocess
-from harness import Simulator, call, count, every, expect_count, longest_id, reply, running_mapper, wait_until
+import os
+from harness import (Simulator, count, every, expect_count, longest_id, psql, register_and_wait, reply,
+                     running_mapper, wait_until)
 
 SWITCHES = int(os.environ.get("SWITCHES", 300))
 ROUTER_ADDRESSES = int(os.environ.get("ROUTER_ADDRESSES", 4))
@@ -26,10 +27,7 @@ for n in range(SWITCHES):
 link_count = 4096 + SWITCHES * 24
 
 with running_mapper(os.environ.get("POLL_INTERVAL", "5s")):
-    for ip in replies:
-        call("/addresses", {"ip": ip})
-
-    wait_until("all have answered", lambda: count("/addresses", 'status != "answering"') == 0)
+    register_and_wait(replies)
     expect_count("/nodes", "", SWITCHES + 2)
     expect_count("/links", "", link_count)
     expect_count("/links", 'state = "one_sided" or stale', 0)
@@ -42,8 +40,7 @@ with running_mapper(os.environ.get("POLL_INTERVAL", "5s")):
     expect_count("/changes", 'kind = "added"', SWITCHES + 2 + link_count)
 
     # Postgres then plans the searches of the past map below from statistics that are out of date.
-    subprocess.run(["psql", os.environ["DATABASE_URL"], "-qc", "analyze change",
-                    "-c", "alter table change set (autovacuum_enabled = false)"], check=True)
+    psql("analyze change", "alter table change set (autovacuum_enabled = false)")
 
     replies.clear()
     wait_until("all are silent", lambda: count("/nodes", 'status != "silent"') == 0)

@@ -1,14 +1,9 @@
 #!/usr/bin/env python3
 """Times searches of a past map of 400 switches and 12,000 phones."""
-import os, subprocess
-from harness import Simulator, call, count, every, reply, running_mapper, wait_until
-from past_searches import check_searches, search_within
+from harness import Simulator, every, psql, register_and_wait, reply, running_mapper
+from past_maps_helper import check_searches, search_within
 
 IPS = [f"10.0.{n // 256}.{n % 256}" for n in range(400)]
-
-
-def psql(statement):
-    subprocess.run(["psql", os.environ["DATABASE_URL"], "-qc", statement], check=True)
 
 
 def search_by_addresses(as_of):
@@ -22,9 +17,8 @@ def search_by_addresses(as_of):
 with running_mapper("24h"):
     for n, ip in enumerate(IPS):
         Simulator.replies[ip] = reply(f"switch{n}", [(f"Gi0/{p}", f"phone{p}-{n}", "eth0") for p in range(30)])
-        call("/addresses", {"ip": ip})
 
-    wait_until("all have answered", lambda: count("/addresses", 'status != "answering"') == 0)
+    register_and_wait(IPS)
     changes = list(every("/changes"))
     assert len(changes) == 24_400
     check_searches(changes[-1]["at"])

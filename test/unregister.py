@@ -2,7 +2,7 @@
 """Whatever can be mapped can be unregistered, even a device that 64 full tables name."""
 import os
 from concurrent.futures import ThreadPoolExecutor
-from harness import Simulator, call, count, expect_count, reply, running_mapper, wait_until
+from harness import Simulator, call, expect_count, register_and_wait, reply, running_mapper
 
 ROUTERS = 64
 REMOVED = int(os.environ.get("REMOVED", 8))  # Removing all of them takes over a minute.
@@ -14,21 +14,15 @@ for n in range(ROUTERS):
     replies[f"10.0.0.{n}"] = reply(f"router{n}", lines)
 
 
-def register(ips):
-    for ip in ips:
-        call("/addresses", {"ip": ip})
-    wait_until("all have answered", lambda: count("/addresses", 'status != "answering"') == 0)
-
-
 def unregister(ip):
     call(f"/addresses/{ip}", method="DELETE")
 
 
 with running_mapper("24h"):
     routers = list(replies)
-    register(routers)
+    register_and_wait(routers)
     replies[HUB_IP] = reply("hub", [])
-    register([HUB_IP])
+    register_and_wait([HUB_IP])
 
     unregister(HUB_IP)
     expect_count("/nodes", 'status = "unpolled"', 1)

@@ -1,4 +1,6 @@
-"""Searches a campus's past map by its nodes and addresses in every way, alike and mixed. Each search
+"""What test/past_maps.py and slow/campus.py share. It isn't a script itself.
+
+Searches a campus's past map by its nodes and addresses in every way, alike and mixed. Each search
 has to find what a plain reading of it does, in a second if it has two terms, and in three with 25."""
 import collections, itertools, random, time
 from ipaddress import ip_address
