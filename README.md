@@ -1,36 +1,107 @@
 # Neighbor Table Mapper
 
-An HTTP service that polls simulated switches and routers for their neighbor tables, and merges
-them into one map of nodes and links. It keeps that, and a history of its changes, in Postgres 14 or
-later.
+This is an HTTP service for network engineers who want one map of how their switches and routers are
+wired, without piecing it together from each device's neighbor table. They register the management
+addresses that they know. The service polls each one on a schedule, and merges the answers into one
+set of nodes and links, which all of the engineers share. They can then search for a cable, find
+links that only one end reports, see which devices have stopped answering, and look at the map as it
+was. The map and its history are kept in Postgres 14 or later.
+
+The devices are simulated. The service asks a simulator about each address over HTTP, and never
+connects to the address itself.
 
 ## Run it
 
-Build the service and the simulator, which plays the devices in example-network.json:
+Run these commands in one shell, from the project's top. They need Stet, Postgres and curl. First
+build the service, and the simulator that plays the three switches in example-network.json:
 
-    stet build
-    stet build src/simulator/main.stet -o tmp/simulator
+```sh
+stet build
+stet build src/simulator/main.stet -o tmp/simulator
+```
 
-    TOKEN=$(openssl rand -hex 16)
-    NETWORK=example-network.json tmp/simulator &
-    ENGINEER_TOKENS=ann:$TOKEN SIMULATOR_URL=http://127.0.0.1:8081 POLL_INTERVAL=5s \
-      kit/bin/with-database tmp/main &
+Start both, with a new development database, and wait until they answer:
 
-Once both have printed `ready`, register some addresses, and look at the map:
+```sh
+cp example-network.json tmp/network.json
+NETWORK=tmp/network.json tmp/simulator &
+SIMULATOR=$!
 
-    api() { curl -s -H "Authorization: Bearer $TOKEN" "$@"; echo; }
-    for ip in 10.0.0.1 10.0.1.1 2001:db8::1 10.0.0.2 10.0.0.3; do
-      api 127.0.0.1:8080/addresses --json "{\"ip\": \"$ip\"}"
-    done
+TOKEN=$(openssl rand -hex 16)
+ENGINEER_TOKENS=ann:$TOKEN SIMULATOR_URL=http://127.0.0.1:8081 POLL_INTERVAL=5s \
+  DATA=$(mktemp -d) kit/bin/with-database tmp/main &
+MAPPER=$!
 
-    sleep 1
-    api 127.0.0.1:8080/nodes
-    api -G 127.0.0.1:8080/links --data-urlencode 'filter=state = "one_sided"'
+until curl -so /dev/null 127.0.0.1:8081 && curl -so /dev/null 127.0.0.1:8080/healthz; do sleep 1; done
+```
 
-Set a device's `is_off` to `true` in example-network.json, and after its next poll:
+Register five addresses, and list the nodes. The first three addresses belong to one switch, so they
+become one node. `lobby-ap` is only known from its neighbor. The answers here have line breaks added.
 
-    api -G 127.0.0.1:8080/nodes --data-urlencode 'filter=status = "silent"'
-    api '127.0.0.1:8080/links?filter=stale'
+```sh
+api() { curl -s -H "Authorization: Bearer $TOKEN" "$@"; }
+for ip in 10.0.0.1 10.0.1.1 2001:db8::1 10.0.0.2 10.0.0.3; do
+  api 127.0.0.1:8080/addresses --json "{\"ip\": \"$ip\"}" -o /dev/null
+done
+
+sleep 3
+api 127.0.0.1:8080/nodes
+```
+```json
+{"items":[
+  {"device":"00:1a:2b:00:00:01","status":"answering","addresses":["10.0.0.1","10.0.1.1","2001:db8::1"]},
+  {"device":"00:1a:2b:00:00:02","status":"answering","addresses":["10.0.0.2"]},
+  {"device":"00:1a:2b:00:00:03","status":"answering","addresses":["10.0.0.3"]},
+  {"device":"lobby-ap","status":"unpolled","addresses":[]}]}
+```
+
+Search for the links of the switch at 10.0.0.2. Both ends report its uplink, so that's confirmed.
+
+```sh
+api -G 127.0.0.1:8080/links --data-urlencode 'filter=address.ip = "10.0.0.2"'
+```
+```json
+{"items":[
+  {"a_device":"00:1a:2b:00:00:01","a_port":"Eth1","b_device":"00:1a:2b:00:00:02","b_port":"Gi0/48",
+   "state":"confirmed","reported_by":"both","stale":false},
+  {"a_device":"00:1a:2b:00:00:02","a_port":"Gi0/7","b_device":"lobby-ap","b_port":"eth0",
+   "state":"one_sided","reported_by":"a","stale":false}]}
+```
+
+Note the time, switch that device off, and wait for its next poll. It's then silent.
+
+```sh
+BEFORE=$(date -u +%Y-%m-%dT%H:%M:%SZ)
+sed 's/"is_off": false/"is_off": true/' example-network.json > tmp/next.json
+mv tmp/next.json tmp/network.json
+sleep 7
+api -G 127.0.0.1:8080/nodes --data-urlencode 'filter=status = "silent"'
+```
+```json
+{"items":[{"device":"00:1a:2b:00:00:02","status":"silent","addresses":["10.0.0.2"]}]}
+```
+
+Its links stay on the map, and are marked as stale. With `as_of`, the same search shows how the link
+was before.
+
+```sh
+api -G 127.0.0.1:8080/links --data-urlencode 'filter=port = "Gi0/7"'
+api -G 127.0.0.1:8080/links --data-urlencode 'filter=port = "Gi0/7"' -d "as_of=$BEFORE"
+```
+```json
+{"items":[{"a_device":"00:1a:2b:00:00:02","a_port":"Gi0/7","b_device":"lobby-ap","b_port":"eth0",
+  "state":"one_sided","reported_by":"a","stale":true}]}
+{"items":[{"a_device":"00:1a:2b:00:00:02","a_port":"Gi0/7","b_device":"lobby-ap","b_port":"eth0",
+  "state":"one_sided","reported_by":"a","stale":false}]}
+```
+
+When you've finished, stop both programs:
+
+```sh
+kill $MAPPER $SIMULATOR
+```
+
+## Settings
 
 | Setting | |
 |-|-|
@@ -58,7 +129,7 @@ A poll is `GET /devices/IP/neighbors` at the simulator, and the answer is like t
 
 A list takes a `filter`, and returns up to 1,000 `items`, or `limit`. If there are more, pass its
 `next` back as `after`. /links and /nodes also take `as_of`. A parameter with any other name gets
-400, even if it's empty.
+400, even if it's empty. The other routes ignore every parameter.
 
 ## Port names
 
@@ -77,12 +148,6 @@ A port's long and short names are one port, at either end of a link, and the map
 A name is long if it begins with one of these long words, in just that case, with a digit from 0 to
 9 straight after. The rest stays as it is, so `GigabitEthernet0/1.100` is `Gi0/1.100`. Any other
 name, such as `gigabitethernet0/1` or `GigabitEthernet 0/1`, has to match exactly.
-
-When this version first starts on a database, it shortens the names in the saved map before it
-serves, also on silent switches. Stop any older copies before that. They can't be started again
-afterwards. The links that this adds, changes or removes are in /changes, with the cause `start`.
-Earlier changes, and the map as of an earlier time, keep their long names, and a search finds those
-in either spelling.
 
 ## Searches
 
@@ -115,8 +180,13 @@ passes.
 | What's on one port | `device = "001a.2b00.0002" and port = "Gi0/7"` |
 | The links of the device at an address | `address.ip = "10.0.1.1"` |
 | The links of the devices in a range of addresses | `address.any(ip >= "10.0.0.1" and ip <= "10.0.0.50")` |
-| Links that a device doesn't report, though its peer does | `device = "lobby-ap" and not reported` |
+| Links that a polled device fails to report | `not reported and node.status != "unpolled"` |
+| Links that one device doesn't report, though its peer does | `device = "lobby-ap" and not reported` |
 | Links that don't touch a device | `device != "lobby-ap" and peer != "lobby-ap"` |
+
+`state = "one_sided"` finds every link that only one end reports, but links to phones and other
+devices that aren't polled swamp it. The search for what a polled device fails to report leaves
+those out.
 
 On /links and /nodes, each `address` in a search may be a different one of a device's. So
 `address.ip >= "10.0.0.1" and address.ip <= "10.0.0.50"` also finds a router at 9.0.0.1 and
@@ -137,30 +207,31 @@ In a search, `state`, `stale` and `status` are the item's after the change, and 
 are from before it. Either end of a link may pass, and a node's change has only `device`. A field
 that a change lacks is null, which passes any `!=`.
 
-    changes() { api -G 127.0.0.1:8080/changes --data-urlencode "filter=$1"; }
-
-    # What changed overnight
-    changes 'at >= 2027-01-06T18:00:00+01:00 and at < 2027-01-07T08:00:00+01:00'
-
-    # Which cables stopped being confirmed, including any that went altogether
-    changes 'old_state = "confirmed" and state != "confirmed"'
-
-    # When a switch went silent
-    changes 'device = "001a.2b00.0002" and status = "silent"'
+| To find | Search /changes for |
+|-|-|
+| What changed on one night | `at >= 2027-01-06T18:00:00+01:00 and at < 2027-01-07T08:00:00+01:00` |
+| Cables that stopped being confirmed, or went altogether | `old_state = "confirmed" and state != "confirmed"` |
+| When a switch went silent | `device = "001a.2b00.0002" and status = "silent"` |
 
 To follow the map, keep asking for `number > N`, with the greatest number that you've seen. That
 gives every change once, from any copy of the service.
 
 /links and /nodes take `as_of`, a full RFC 3339 time, and then list the map after every change up to
-and including that time. `node.FIELD` is then the node as it was, and `address.ip` its addresses,
-which have no other fields. This shows what was on a port yesterday:
+and including that time. `node.FIELD` is then the node as it was, and `address.ip` its addresses.
+Any other field of an address gets 400. The last search under "Run it" is an example.
 
-    api -G 127.0.0.1:8080/links --data-urlencode 'as_of=2027-01-06T12:00:00+01:00' \
-      --data-urlencode 'filter=device = "001a.2b00.0002" and port = "Gi0/7"'
+## Upgrading
 
-The history begins when a version that keeps one first starts on a database. Stop any older copies
-before that, since they would change the map without recording it. They can't be started again
-afterwards.
+Stop every older copy of the service before you start a newer one on its database. The new one
+brings the database up to date before it serves, and two of its steps show in /changes, with the
+cause `start`. A version from before either step can't be started again after it.
+
+- If the database has no history yet, the history begins. What's on the map then is recorded once,
+  as `added`.
+- If the map was saved with long port names, they're shortened, also on silent switches. Each link
+  that this leaves different gets one change, and a renamed link is a removal and an addition.
+  Earlier changes, and the map as of an earlier time, keep their long names and their pairs of
+  one-sided links. A search finds those in either spelling.
 
 ## What's proved, and what's tested
 
@@ -225,27 +296,34 @@ These aren't proved, but the database checks them as it commits, and refuses a w
   node silent.
 
 The rest is only tested:
-- Reading a reply, its limits, and which failure a poll shows.
-- That no poll fails because the simulator closed a connection between requests (test/closes.py).
-- That a MAC address's spellings are one chassis id, that an IP address's are one address, and that
-  no others are taken for one.
-- The schedule and `POLL_INTERVAL`, also with 300 devices hanging at once, or 40 slow requests.
-- That one engineer's slow requests don't hold up another's, though a removal waits for any
-  other. Four engineers' slow searches can still use up the connections for requests.
-- Searches and their pages, on fixed cases, and on random ones against a plain model. That includes
-  days and ranges of addresses.
-- That a list refuses a parameter that no list has.
-- That the lists show the saved map, and that a device which nobody sees any more leaves it. Tests
-  compare them with a plain model of the whole network, and try a sample of races, crashes and
-  outages. Some run two copies of the service on one database.
-- That replaying the changes gives the map, that `as_of` gives the map of that time, and that a
-  script which follows `number` misses none. The same tests replay the history, and test/follow.py
-  follows two built copies while one is killed.
-- How long a search of a past map by nodes and addresses takes (test/past_maps.py).
-- That the map which an older version left is recorded once, when two copies start together.
-- That a saved map's port names are shortened and recorded once, before any poll. Tests compare
-  that with the plain model, and try a sample of crashes and outages as it starts.
-- That a stranger learns nothing of the map, and that no token is logged, saved or sent on.
+- A reply is read within its limits, and a failed poll shows the right failure.
+- No poll fails because the simulator closed a connection between requests (test/closes.py).
+- A MAC address's spellings are one chassis id, an IP address's are one address, and no others are
+  taken for one.
+- Polls keep to their schedule and to `POLL_INTERVAL`, also with 300 devices hanging at once, or 40
+  slow requests.
+- One engineer's slow requests don't hold up another's, though a removal waits for any other. Four
+  engineers' slow searches can still use up the connections for requests.
+- Searches and their pages give the right items, on fixed cases, and on random ones against a plain
+  model. That includes days and ranges of addresses.
+- A list refuses a parameter that no list has.
+- The lists show the saved map, and a device which nobody sees any more leaves it. Tests compare
+  them with a plain model of the whole network, and try a sample of races, crashes and outages. Some
+  run two copies of the service on one database.
+- Replaying the changes gives the map, `as_of` gives the map of that time, and a script which
+  follows `number` misses none. The same tests replay the history, and test/follow.py follows two
+  built copies while one is killed.
+- A search of a past map by nodes and addresses is as quick as NOTES.md says (test/past_maps.py).
+- The map which an older version left is recorded once, when two copies start together.
+- A saved map's port names are shortened and recorded once, before any poll. Tests compare that with
+  the plain model, and try a sample of crashes and outages as it starts.
+- A stranger learns nothing of the map, and no token is logged, saved or sent on.
+
+`stet prove --thorough` checks the proofs, and `stet test --thorough --scripts` runs the tests.
+
+## Speed and limits
+
+NOTES.md lists the known limits, and the finer rules that this page leaves out.
 
 On four cores, with 5,000 switches and 124,000 links, the first map took a minute and a half, and
 listing all of its links took a second. The checks cost most on a router with many addresses and a
