@@ -294,7 +294,7 @@ pub proof fn same_node(one: [Report], other: [Report], device: Text) {
 }
 
 // The same addresses can be listed in order, once each, in only one way.
-proof fn one_listing(one: [Text], other: [Text]) {
+pub proof fn one_listing(one: [Text], other: [Text]) {
   require one.strictly_sorted((x, y) => x < y), other.strictly_sorted((x, y) => x < y)
   require every address in one { other.has(address) }
   require every address in other { one.has(address) }
