@@ -1,6 +1,8 @@
 // This version starts on a database that an older one left.
 import sql
-import server/scenarios { Peers, becomes_true, checkpoint, main_host, move_clock, start }
+import server/scenarios {
+  HostProcess, Peers, becomes_true, checkpoint, move_clock, start, start_command,
+}
 import server/test_db
 import ./port_name
 import ./testing/cables_life { ann_unregisters, cable, core, core_twice, edge }
@@ -220,13 +222,43 @@ test "a saved name is shortened just as a reply's is" {
   })
 }
 
+// ## Faults
+
+// A copy that crashes or can't listen is started again, but one that hangs isn't. `start_service`
+// does that too, but only allows a start 30 s, and each reply that the database stalls costs 20.
+fn restart_if_ended(edit running: HostProcess) {
+  if running.exit_code() is not none { running = start_command("PORT=8090") }
+}
+
+// An outage may outlast this wait, so the deadline is in `expect_upgraded_once`, after the faults.
+fn start_and_wait() -> HostProcess {
+  var running = start_command("PORT=8090")
+  _ = becomes_true(2m, () => {
+    restart_if_ended(edit running)
+    running.stdout().contains("ready")
+  })
+
+  running
+}
+
+fn expect_upgraded_once(take running: HostProcess) {
+  expect becomes_true(2m, () => {
+    restart_if_ended(edit running)
+    ann().get("/changes").end is :status(200)
+  })
+
+  expect listed_changes(`cause = "start"`).size == 4
+  expect_history_gives_map()
+}
+
 test "whatever fails during the upgrade, it's made whole and once" {
   set_time_limit(15m)
+  with_old_map(() => expect_upgraded_once(simulate(() => start_and_wait())))
+}
+
+test "the upgrade is made whole and once when the database stalls twice in a row" {
   with_old_map(() => {
-    // A copy that can't listen exits, and a service is then started again.
-    simulate(() => main_host().start_service("PORT=8090"))
-    expect becomes_true(2m, () => ann().get("/changes").end is :status(200))
-    expect listed_changes(`cause = "start"`).size == 4
-    expect_history_gives_map()
+    stalls = "stalled(sql_reply, 107), stalled(sql_reply, 108)"
+    expect_upgraded_once(simulate(replay: stalls, () => start_and_wait()))
   })
 }
